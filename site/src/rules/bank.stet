@@ -1,0 +1,72 @@
+// Keeps count of the colors that are in play: how many of each are on the table, and how many are
+// still in the case.
+import json { Json }
+import ./chips { Color, Count, Pile, Value }
+
+pub const max_players = 30
+
+pub type PlayerCount = Int where 2 <= it <= max_players
+
+pub data Stock is Json { color: Color, value: Value, owned: Count, on_table: Count }
+  where 1 <= on_table <= owned
+
+pub fn Stock.in_case(self) -> Count { @owned - @on_table }
+
+pub fn Stock.pile(self, count: Count) -> Pile { Pile { color: @color, value: @value, count } }
+
+// A color that was never dealt, or has been retired, has no stock here.
+pub type Bank { pub readonly stocks: List<Stock>, pub readonly players: PlayerCount }
+  claim 1 <= @stocks.size <= chips.max_colors
+  claim every i in 1..@stocks.size { @stocks[i - 1].value < @stocks[i].value }
+
+pub Bank is Json
+
+// Returns none unless there are some stocks, in order of value.
+pub fn Bank.of(stocks: [Stock], players: PlayerCount) -> Bank? {
+  claim if result is some(bank) { bank.stocks == stocks and bank.players == players }
+
+  if stocks.is_empty() or stocks.size > chips.max_colors { return none }
+  for i in 1..stocks.size {
+    if stocks[i - 1].value >= stocks[i].value { return none }
+  }
+
+  Bank { stocks, players }
+}
+
+pub fn Bank.smallest_chip(self) -> Value { @stocks[0].value }
+
+pub fn Bank.on_table(self) -> List<Pile> { @stocks.map(stock => stock.pile(stock.on_table)) }
+
+pub fn Bank.worth(self) -> Int { chips.worth(@on_table()) }
+
+// The most chips of one value that it can take to buy up some smaller ones, however those are
+// spread among the players, if each player's share is rounded up.
+pub fn most_chips_to_buy(worth: Int, value: Value, players: PlayerCount) -> Int {
+  (worth + players * (value - 1)) / value
+}
+
+// The most chips of the next color that it can take to retire this many of the smallest colors.
+pub fn Bank.most_needed(self, colors: Size) -> Int {
+  require colors < @stocks.size
+
+  most_chips_to_buy(chips.worth(@on_table()[..colors]), @stocks[colors].value, @players)
+}
+
+// Whether the case is sure to have enough chips to retire this many of the smallest colors.
+pub fn Bank.can_retire(self, colors: Size) -> Bool {
+  0 < colors < @stocks.size and @most_needed(colors) <= @stocks[colors].in_case()
+}
+
+// Returns the bank once the smallest colors have been bought with `handed_out` chips of the next.
+pub fn Bank.after_retiring(self, colors: Size, handed_out: Int) -> Bank {
+  proved require colors < @stocks.size and 0 <= handed_out <= @stocks[colors].in_case()
+  claim result.stocks.size == @stocks.size - colors and result.players == @players
+  claim result.smallest_chip() == @stocks[colors].value
+  claim result.stocks[0].in_case() == @stocks[colors].in_case() - handed_out
+  claim result.stocks[0].on_table == @stocks[colors].on_table + handed_out
+  claim every i in 1..result.stocks.size { result.stocks[i] == @stocks[colors + i] }
+
+  var stocks: List<Stock> = @stocks[colors..]
+  stocks[0].on_table += handed_out
+  Bank { stocks, players: @players }
+}

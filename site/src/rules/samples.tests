@@ -1,0 +1,13 @@
+// Values that several test files share.
+import ./bank { Bank, Stock }
+
+// Three players, who each began with 8 greens, 8 blacks and 4 purples.
+pub fn sample_bank(spare_blacks: Int = 50) -> Bank {
+  stocks = [
+    Stock { color: :green, value: 25, owned: 50, on_table: 24 },
+    Stock { color: :black, value: 100, owned: 24 + spare_blacks, on_table: 24 },
+    Stock { color: :purple, value: 500, owned: 50, on_table: 12 },
+  ]
+
+  Bank.of(stocks, 3) else panic("the sample is in order")
+}
