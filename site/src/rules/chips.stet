@@ -19,7 +19,14 @@ pub type Piles = List<Pile> where it.size <= max_colors
 
 pub fn Pile.worth(self) -> Int { @value * @count }
 
-pub fn worth(piles: [Pile]) -> Int { piles.sum(pile => pile.worth()) }
+// This is for claims, whose sums can't overflow.
+pub spec fn exact_worth(piles: [Pile]) -> Int { piles.sum(pile => pile.value * pile.count) }
+
+pub fn worth(piles: [Pile]) -> Int {
+  claim result == exact_worth(piles)
+
+  piles.sum(pile => pile.worth())
+}
 
 expect worth([]) == 0
 

@@ -1,0 +1,175 @@
+// An exchange retires the smallest colors. Each player hands theirs in, and is paid in the next
+// color up, which keeps plenty of the new smallest chip on the table for paying blinds.
+import json { Json }
+import ./bank { Bank, Stock }
+import ./chips { Count, Pile, Piles, exact_worth, worth }
+
+// One player's trade.
+pub type Swap { pub readonly handed_in: Piles, pub readonly received: Pile }
+  // Nobody loses by rounding, so it can't knock anyone out, and nobody gains a whole chip.
+  claim 0 <= @received.value * @received.count - exact_worth(@handed_in) < @received.value
+
+pub fn Swap.rounding(self) -> Int { @received.worth() - worth(@handed_in) }
+
+pub type Exchange {
+  bank: Bank,                       // This is the bank as it was when the exchange began.
+  pub readonly uncollected: Piles,  // These are the retiring chips that are still on the table.
+  pub readonly swaps: List<Swap?>,  // There's one for each seat, which is none until it's served.
+}
+  claim @bank.can_retire(@uncollected.size) and @swaps.size == @bank.players
+  claim every swap in @swaps { fits(swap, @uncollected, @bank.stocks[@uncollected.size]) }
+  // All that the retiring chips were worth is either still on the table, or in someone's swap.
+  claim exact_worth(@uncollected) + @swaps.sum(worth_handed_in)
+    == exact_worth(@bank.on_table()[..@uncollected.size])
+  // An exchange never hands out more chips than the case holds.
+  claim @swaps.sum(chips_received) <= @bank.stocks[@uncollected.size].in_case()
+
+spec fn worth_handed_in(swap: Swap?) -> Int {
+  if swap is some(made) { exact_worth(made.handed_in) } else { 0 }
+}
+
+fn chips_received(swap: Swap?) -> Int {
+  if swap is some(made) { made.received.count } else { 0 }
+}
+
+// Whether a swap trades the retiring colors for the new one.
+fn fits(swap: Swap?, retiring: [Pile], new_chip: Stock) -> Bool {
+  made = swap else return true
+  made.received.value == new_chip.value and have_same_values(made.handed_in, retiring)
+}
+
+fn have_same_values(a: [Pile], b: [Pile]) -> Bool {
+  a.size == b.size and every i in 0..a.size { a[i].value == b[i].value }
+}
+
+// Returns none unless the case is sure to have enough to retire this many colors.
+pub fn Exchange.begin(bank: Bank, colors: Size) -> Exchange? {
+  claim (result is not none) == bank.can_retire(colors)
+
+  if not bank.can_retire(colors) { return none }
+  unserved: Swap? = none
+  Exchange {
+    bank,
+    uncollected: bank.on_table()[..colors],
+    swaps: List.filled(bank.players, unserved),
+  }
+}
+
+pub fn Exchange.new_chip(self) -> Stock { @bank.stocks[@uncollected.size] }
+
+pub fn Exchange.handed_out(self) -> Int { @swaps.sum(chips_received) }
+
+pub fn Exchange.left_in_case(self) -> Int { @new_chip().in_case() - @handed_out() }
+
+pub fn Exchange.rounding(self) -> Int { @swaps.sum(swap => swap?.rounding() else 0) }
+
+pub fn Exchange.has_begun(self) -> Bool { @swaps.any(swap => swap is not none) }
+
+// Whether there's a count for each retiring color, and that many are still on the table.
+spec fn are_on_table(counts: [Count], uncollected: [Pile]) -> Bool {
+  counts.size == uncollected.size
+    and every i in 0..counts.size { counts[i] <= uncollected[i].count }
+}
+
+// Works out the swap for a player who holds these counts of the retiring colors. Returns none if
+// that's more than are on the table, which means that someone has miscounted.
+pub fn Exchange.quote(self, counts: [Count]) -> Swap? {
+  claim (result is not none) == are_on_table(counts, @uncollected)
+  claim fits(result, @uncollected, @new_chip())
+  claim if result is some(swap) {
+    every i in 0..counts.size { swap.handed_in[i].count == counts[i] }
+  }
+
+  if counts.size != @uncollected.size { return none }
+  var handed_in = List<Pile>()
+  for i, pile in @uncollected {
+    if counts[i] > pile.count { return none }
+    handed_in.push(Pile { ..pile, count: counts[i] })
+  }
+
+  new_chip = @new_chip()
+  Swap { received: new_chip.pile(worth(handed_in).ceil_div(new_chip.value)), handed_in }
+}
+
+// Makes a player's swap. It's refused only for a miscount or a second turn, and so never because
+// the case has run short.
+pub fn Exchange.serve(edit self, seat: Size, counts: [Count]) -> ignorable Bool {
+  require seat < @swaps.size
+  claim result == (old @swaps[seat] is none and are_on_table(counts, old @uncollected))
+  claim if result { @swaps[seat] == (old self).quote(counts) } else { identical(self, old self) }
+
+  if @swaps[seat] is not none { return false }
+  swap = @quote(counts) else return false
+  @uncollected = combined(@uncollected, swap.handed_in, sign: -1)
+  @swaps[seat] = swap
+  proof rounding_is_bounded(@swaps, @bank.stocks[@uncollected.size].value)
+  prove exact_worth(@uncollected) >= 0
+  true
+}
+
+// Each seat gains less than one chip, which is what `Bank.can_retire` allows for.
+proof fn rounding_is_bounded(swaps: [Swap?], value: chips.Value) {
+  require every swap in swaps {
+    if swap is some(made) { made.received.value == value }
+  }
+
+  claim swaps.sum(chips_received) * value <= swaps.sum(worth_handed_in) + swaps.size * (value - 1)
+
+  if swaps.size > 0 { rounding_is_bounded(swaps[..swaps.size - 1], value) }
+}
+
+// Takes back a player's swap, so that their chips can be counted again.
+pub fn Exchange.take_back(edit self, seat: Size) {
+  require seat < @swaps.size
+  claim @swaps[seat] is none
+
+  swap = @swaps[seat] else return
+  @uncollected = combined(@uncollected, swap.handed_in, sign: 1)
+  @swaps[seat] = none
+}
+
+// Adds the others to these piles, color by color, or takes them away if `sign` is -1.
+fn combined(piles: Piles, others: Piles, sign: Int = 1) -> Piles {
+  proved require have_same_values(others, piles) and (sign == 1 or sign == -1)
+  claim have_same_values(result, piles)
+  claim exact_worth(result) == exact_worth(piles) + sign * exact_worth(others)
+
+  var sums = List<Pile>()
+  for i, pile in piles {
+    invariant exact_worth(sums) == exact_worth(piles[..i]) + sign * exact_worth(others[..i])
+
+    sums.push(Pile { ..pile, count: pile.count + sign * others[i].count })
+  }
+
+  sums
+}
+
+// Returns the bank without the retiring colors. Any of those that weren't handed in are out of
+// play.
+pub fn Exchange.finish(self) -> Bank {
+  claim result.smallest_chip() == @new_chip().value
+  claim result.stocks[0].in_case() == @new_chip().in_case() - @handed_out()
+
+  @bank.after_retiring(@uncollected.size, @handed_out())
+}
+
+// An exchange is saved as the counts that were entered, and is read by making those swaps again. So
+// no saved text, however it was written, can hold a swap that the rules wouldn't have made.
+pub data SavedExchange is Json { bank: Bank, colors: Size, counts: List<List<Count>?> }
+
+pub Exchange is StandIn {
+  fn stand_in(self) -> SavedExchange {
+    counts = @swaps.map(swap => swap?.handed_in.map(pile => pile.count))
+    SavedExchange { bank: @bank, colors: @uncollected.size, counts }
+  }
+
+  fn from_stand_in(take saved: SavedExchange) -> Exchange? {
+    var exchange = try Exchange.begin(saved.bank, saved.colors)
+    if saved.counts.size != exchange.swaps.size { return none }
+    for seat, entered in saved.counts {
+      if entered is some(counts) and not exchange.serve(seat, counts) { return none }
+    }
+
+    exchange
+  }
+}
