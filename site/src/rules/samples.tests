@@ -1,5 +1,6 @@
 // Values that several test files share.
 import ./bank { Bank, Stock }
+import ./chips { Color, Pile, Piles }
 
 // Three players, who each began with 8 greens, 8 blacks and 4 purples.
 pub fn sample_bank(spare_blacks: Int = 50) -> Bank {
@@ -10,4 +11,13 @@ pub fn sample_bank(spare_blacks: Int = 50) -> Bank {
   ]
 
   Bank.of(stocks, 3) else panic("the sample is in order")
+}
+
+// Makes a case from each color's value and count.
+pub fn case_of(rows: [(Int, Int)]) -> Piles {
+  List.filled_by(rows.size, i => Pile { color: Color.all[i], value: rows[i].0, count: rows[i].1 })
+}
+
+pub fn tournament_case() -> Piles {
+  case_of([(25, 150), (100, 150), (500, 100), (1000, 75), (5000, 25)])
 }

@@ -1,0 +1,38 @@
+import ./samples { case_of, tournament_case }
+
+fn stack_for(case: Piles, players: PlayerCount, evening: Duration) -> List<(Int, Int)>? {
+  starting_stack(try deal(case, players, evening)).map(pile => (Int(pile.value), Int(pile.count)))
+}
+
+test "four hours gets a hundred big blinds, and two hours gets fewer" {
+  expect stack_for(tournament_case(), 8, 4h) == [(25, 8), (100, 8), (500, 8)]
+  expect stack_for(tournament_case(), 8, 2h) == [(25, 8), (100, 8), (500, 4)]
+}
+
+test "the order of the case doesn't matter" {
+  expect deal(tournament_case().reversed(), 8, 4h) == deal(tournament_case(), 8, 4h)
+}
+
+test "a small case keeps back enough to retire its smallest color" {
+  case = case_of([(1, 100), (5, 50), (10, 50), (25, 50), (100, 50)])
+  expect deal(case, each(2..=12), each(2h, 4h))?.can_retire(1) == true
+}
+
+test "a small color that won't go round stays in the case" {
+  case = case_of([(5, 10), (25, 150), (100, 150), (500, 100)])
+  expect deal(case, 8, 4h)?.smallest_chip() == 25
+}
+
+test "one color will do, if there's enough of it" {
+  expect stack_for(case_of([(1, 200)]), 4, 2h) == [(1, 50)]
+  expect stack_for(case_of([(1, 79)]), 4, 2h) is none
+  expect stack_for(case_of([]), 4, 2h) is none
+}
+
+test "any case with twenty chips of a color for each player can be dealt" (
+  piles: Piles,
+  players: PlayerCount,
+) {
+  case = Map.of(piles, pile => (pile.value, pile)).values()
+  if case.any(pile => pile.count >= 20 * players) { expect deal(case, players, 2h) is not none }
+}
