@@ -1,6 +1,7 @@
 // Values that several test files share.
 import ./bank { Bank, Stock }
 import ./chips { Color, Pile, Piles }
+import ./timetable { Evening, Minutes }
 
 // Three players, who each began with 8 greens, 8 blacks and 4 purples.
 pub fn sample_bank(spare_blacks: Int = 50) -> Bank {
@@ -20,4 +21,11 @@ pub fn case_of(rows: [(Int, Int)]) -> Piles {
 
 pub fn tournament_case() -> Piles {
   case_of([(25, 150), (100, 150), (500, 100), (1000, 75), (5000, 25)])
+}
+
+// A moment that's some minutes into the evening.
+pub fn minute(count: Int) -> Moment { Moment.epoch() + 1m * count }
+
+pub fn evening_of(minutes: Int, level_minutes: Minutes = 20) -> Evening {
+  Evening { start: minute(0), finish: minute(minutes), level_minutes, break_minutes: 10 }
 }
