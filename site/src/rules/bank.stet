@@ -70,3 +70,11 @@ pub fn Bank.after_retiring(self, colors: Size, handed_out: Int) -> Bank {
   stocks[0].on_table += handed_out
   Bank { stocks, players: @players }
 }
+
+// The bank to plan with until an exchange is over. It supposes the worst rounding, so that a later
+// exchange isn't promised and then found to be more than the case can pay for.
+pub fn Bank.forecast(self, colors: Size) -> Bank {
+  proved require @can_retire(colors)
+
+  @after_retiring(colors, @most_needed(colors))
+}

@@ -1,0 +1,120 @@
+// Plans the levels that are still to come. A plan is never kept, but is worked out afresh from how
+// the game stands, so it follows each knockout, pause and change of finish.
+import ./bank { Bank }
+import ./blinds { big_blind, next_blind }
+import ./chips { Value }
+import ./pace
+import ./timetable { Evening, Slot }
+
+const steepest_growth = 2.0
+const overtime_growth = 1.5
+
+// A chip becomes the smallest once the small blind wants to be about two of it. Any sooner, and the
+// blinds could only rise by doubling.
+const chips_in_a_blind = 1.6
+
+// How the game stands. `free_at` is when the running level or break ends.
+pub data Standing {
+  bank: Bank,
+  evening: Evening,
+  players_left: Int,
+  small_blind: Int,
+  free_at: Moment,
+  levels_since_break: Int,
+}
+
+pub data PlannedLevel {
+  starts_at: Moment,
+  follows_break: Bool,
+  small_blind: Int,
+  smallest_chip: Value,
+}
+
+// The plan is empty once the big blind is all the chips on the table, since no more would matter.
+pub fn coming_levels(standing: Standing) -> List<PlannedLevel> {
+  claim result.is_empty() == (2 * standing.small_blind >= standing.bank.worth())
+  claim every level in result { is_payable(level, standing.bank) }
+  claim if result.first() is some(first) {
+    may_follow(standing.small_blind, standing.bank.smallest_chip(), first)
+  }
+
+  claim every i in 1..result.size {
+    may_follow(result[i - 1].small_blind, result[i - 1].smallest_chip, result[i])
+  }
+
+  slots = standing.evening.slots(standing.free_at, standing.levels_since_break)
+  expected =
+    pace.expected_players(standing.bank.players, standing.evening.progress(slots[0].starts_at))
+  table_worth = standing.bank.worth()
+  goal = pace.closing_blind(table_worth, standing.players_left, expected)
+
+  var levels = List<PlannedLevel>(), bank = copy standing.bank, blind = standing.small_blind
+  for i, slot in slots {
+    invariant blind == (levels.last()?.small_blind else standing.small_blind)
+    invariant bank.smallest_chip()
+      == (levels.last()?.smallest_chip else standing.bank.smallest_chip())
+
+    if big_blind(blind) >= table_worth { break }
+    wish = F64(blind)
+      * growth(goal / F64(blind), slots.size - i, standing.evening.is_overtime(slot.starts_at))
+    if slot.follows_break { bank = without_outgrown_chips(bank, wish) }
+    blind = next_blind(blind, wish, bank.smallest_chip())
+    levels.push(level_in(slot, blind, bank.smallest_chip()))
+  }
+
+  levels
+}
+
+// The blind is a whole number of the level's smallest chip, and that's a chip that players have.
+pub spec fn is_payable(level: PlannedLevel, bank: Bank) -> Bool {
+  level.small_blind > 0
+    and level.small_blind % level.smallest_chip == 0
+    and has_chip(bank, level.smallest_chip)
+}
+
+spec fn has_chip(bank: Bank, value: Int) -> Bool {
+  any stock in bank.stocks { stock.value == value }
+}
+
+// Blinds never fall, chips leave only at a break, and none comes back.
+pub spec fn may_follow(small_blind: Int, smallest_chip: Int, next: PlannedLevel) -> Bool {
+  next.small_blind >= small_blind
+    and if next.follows_break {
+      next.smallest_chip >= smallest_chip
+    } else {
+      next.smallest_chip == smallest_chip
+    }
+}
+
+fn level_in(slot: Slot, small_blind: Int, smallest_chip: Value) -> PlannedLevel {
+  PlannedLevel {
+    starts_at: slot.starts_at,
+    follows_break: slot.follows_break,
+    small_blind,
+    smallest_chip,
+  }
+}
+
+// Spreads the growth that's still needed evenly over the levels that are left.
+fn growth(needed: F64, levels_left: Int, is_overtime: Bool) -> F64 {
+  gentlest = if is_overtime { overtime_growth } else { 1.0 }
+  needed.pow(1.0 / F64(levels_left)).clamp(gentlest, steepest_growth)
+}
+
+// Retires as many colors as the blinds have outgrown and the case can pay for.
+fn without_outgrown_chips(bank: Bank, wish: F64) -> Bank {
+  claim result.smallest_chip() >= bank.smallest_chip()
+  claim every stock in result.stocks { has_chip(bank, stock.value) }
+
+  for colors in reverse 1..bank.stocks.size {
+    value = bank.stocks[colors].value
+
+    // Tens can't make change for a 25, so those two are never left as the smallest colors.
+    makes_change = bank.stocks[colors..].all(stock => stock.value % value == 0)
+    if wish >= chips_in_a_blind * F64(value) and makes_change and bank.can_retire(colors) {
+      return bank.forecast(colors)
+    }
+  }
+
+  bank
+}
