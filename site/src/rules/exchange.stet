@@ -12,7 +12,7 @@ pub type Swap { pub readonly handed_in: Piles, pub readonly received: Pile }
 pub fn Swap.rounding(self) -> Int { @received.worth() - worth(@handed_in) }
 
 pub type Exchange {
-  bank: Bank,                       // This is the bank as it was when the exchange began.
+  pub readonly bank: Bank,          // This is the bank as it was when the exchange began.
   pub readonly uncollected: Piles,  // These are the retiring chips that are still on the table.
   pub readonly swaps: List<Swap?>,  // There's one for each seat, which is none until it's served.
 }
@@ -56,6 +56,8 @@ pub fn Exchange.begin(bank: Bank, colors: Size) -> Exchange? {
 }
 
 pub fn Exchange.new_chip(self) -> Stock { @bank.stocks[@uncollected.size] }
+
+pub fn Exchange.forecast(self) -> Bank { @bank.forecast(@uncollected.size) }
 
 pub fn Exchange.handed_out(self) -> Int { @swaps.sum(chips_received) }
 

@@ -50,6 +50,7 @@ pub fn coming_levels(standing: Standing) -> List<PlannedLevel> {
 
   var levels = List<PlannedLevel>(), bank = copy standing.bank, blind = standing.small_blind
   for i, slot in slots {
+    invariant every stock in bank.stocks { has_chip(standing.bank, stock.value) }
     invariant blind == (levels.last()?.small_blind else standing.small_blind)
     invariant bank.smallest_chip()
       == (levels.last()?.smallest_chip else standing.bank.smallest_chip())

@@ -7,6 +7,7 @@ pub type Roster { pub readonly names: List<Text>, pub readonly knockouts: List<K
   // Someone is always left to win, and nobody goes out twice.
   claim @knockouts.size < @names.size
   claim every knockout in @knockouts { knockout.seat < @names.size }
+  // allow(slow-guard): A game has at most thirty players.
   claim every later in 0..@knockouts.size {
     every earlier in 0..later { @knockouts[earlier].seat != @knockouts[later].seat }
   }

@@ -1,0 +1,193 @@
+// A tournament that's under way. Whatever the page does to one goes through these methods.
+import json { Json }
+import ./bank { Bank }
+import ./chips { Count, Value }
+import ./exchange { Exchange }
+import ./plan { PlannedLevel, Standing }
+import ./roster { Roster }
+import ./timer { Timer }
+import ./timetable { Evening }
+
+pub const longest_evening = 12h
+
+pub data Level is Json { small_blind: Int, starts_at: Moment }
+
+// `exchanging` and `resting` are both breaks.
+pub type Phase = playing | exchanging(Exchange) | resting
+pub Phase is Json
+
+// The levels that were planned when the clock started, for comparing later plans with.
+pub data OpeningPlan is Json { evening: Evening, levels: List<Level> }
+
+pub type Game {
+  pub readonly bank: Bank,
+  pub readonly roster: Roster,
+  pub readonly evening: Evening,
+  pub readonly opening: OpeningPlan,
+  // These are the levels that have begun. The last is running, or has just been followed by a
+  // break.
+  pub readonly levels: List<Level>,
+  pub readonly timer: Timer,
+  pub readonly phase: Phase = :playing,
+  levels_since_break: Int = 1,
+}
+  claim not @levels.is_empty() and @roster.names.size == @bank.players
+  claim if @phase is :exchanging(exchange) { exchange.bank == @bank }
+  // Blinds never fall.
+  claim every i in 1..@levels.size { @levels[i - 1].small_blind <= @levels[i].small_blind }
+  // The running blinds can be paid exactly, in the smallest chip that's still on the table.
+  claim if @phase is :playing { can_pay(@bank, @levels[@levels.size - 1].small_blind) }
+  // A level that has begun never changes, and nor does the length of a level.
+  claim every method {
+    (old @levels).is_prefix_of(@levels) and @evening.level_minutes == old @evening.level_minutes
+  }
+  // Only the passing of time ends a level, and only a pause moves its end.
+  claim every pub method except [advance] { @levels == old @levels }
+  claim every pub method except [advance, pause, resume] {
+    if old @phase is :playing { @phase is :playing and @timer == old @timer }
+  }
+
+pub Game is Json
+
+fn can_pay(bank: Bank, amount: Int) -> Bool { amount > 0 and amount % bank.smallest_chip() == 0 }
+
+pub fn Game.new(bank: Bank, names: [Text], evening: Evening) -> Game {
+  require names.size == bank.players
+
+  var game = Game {
+    bank,
+    roster: Roster(names),
+    evening,
+    opening: OpeningPlan { evening, levels: [] },
+    levels: [Level { small_blind: bank.smallest_chip(), starts_at: evening.start }],
+    timer: Timer(evening.start + evening.level_length()),
+  }
+
+  game.opening.levels = game.all_levels(evening.start)
+  game
+}
+
+pub fn Game.small_blind(self) -> Int { @levels[@levels.size - 1].small_blind }
+
+pub fn Game.is_over(self) -> Bool { @roster.players_left() == 1 }
+
+// If the clock is paused, this supposes that it's about to go on.
+pub fn Game.coming_levels(self, now: Moment) -> List<PlannedLevel> {
+  claim every level in result { plan.is_payable(level, @bank) }
+  claim if result.first() is some(next) { @small_blind() <= next.small_blind }
+  claim every i in 1..result.size { result[i - 1].small_blind <= result[i].small_blind }
+
+  if @is_over() { return [] }
+  plan.coming_levels(Standing {
+    bank: if @phase is :exchanging(exchange) { exchange.forecast() } else { @bank },
+    evening: @evening,
+    players_left: @roster.players_left(),
+    small_blind: @small_blind(),
+    free_at: now + @timer.time_left(now),
+    levels_since_break: @levels_since_break,
+  })
+}
+
+// The levels that have begun, and then those that are planned.
+pub fn Game.all_levels(self, now: Moment) -> List<Level> {
+  @levels + @coming_levels(now)
+    .map(level => Level { small_blind: level.small_blind, starts_at: level.starts_at })
+}
+
+// Goes through each level and break that has ended by now. It stops at an exchange, which holds the
+// clock until the host is done.
+pub fn Game.advance(edit self, now: Moment) {
+  claim if not (old @timer).has_run_out(now) { identical(self, old self) }
+
+  while @timer.has_run_out(now) and @phase is not :exchanging(_) {
+    if not @begin_next() { return }
+  }
+}
+
+// Whether `advance` has anything to do.
+pub fn Game.is_behind(self, now: Moment) -> Bool {
+  @timer.has_run_out(now) and @phase is not :exchanging(_) and not @coming_levels(now).is_empty()
+}
+
+// Begins the level or the break that's planned next. Returns false if there's none.
+fn Game.begin_next(edit self) -> Bool {
+  proved require @phase is not :exchanging(_)
+
+  at = @timer.ends_at
+  coming = @coming_levels(at)
+  next = coming.first() else return false
+  if next.follows_break {
+    @phase = break_for(@bank, next.smallest_chip)
+    @timer = Timer(at + @evening.break_length())
+    @levels_since_break = 0
+  } else {
+    @levels.push(Level { small_blind: next.small_blind, starts_at: at })
+    @phase = :playing
+    @timer = Timer(at + @evening.level_length())
+    @levels_since_break += 1
+  }
+
+  true
+}
+
+fn break_for(bank: Bank, smallest_chip: Value) -> Phase {
+  outgrown = bank.stocks.count(stock => stock.value < smallest_chip)
+  if Exchange.begin(bank, outgrown) is some(exchange) { :exchanging(exchange) } else { :resting }
+}
+
+pub fn Game.pause(edit self, now: Moment) { @timer.pause(now) }
+
+pub fn Game.resume(edit self, now: Moment) { @timer.resume(now) }
+
+pub fn Game.knock_out(edit self, seat: Size, now: Moment) { @roster.knock_out(seat, now) }
+
+pub fn Game.bring_back(edit self, seat: Size) { @roster.bring_back(seat) }
+
+pub fn Game.can_move_finish(self, shift: Duration, now: Moment) -> Bool {
+  finish = @evening.finish + shift
+  if shift < 0s { finish > now } else { finish <= @evening.start + longest_evening }
+}
+
+pub fn Game.move_finish(edit self, shift: Duration, now: Moment) {
+  if @can_move_finish(shift, now) { @evening.finish += shift }
+}
+
+pub fn Game.end_break(edit self, now: Moment) {
+  if @phase is :resting { @timer = Timer(now) }
+}
+
+pub fn Game.serve(edit self, seat: Size, counts: [Count]) {
+  if edit @phase is :exchanging(exchange) { exchange.serve(seat, counts) }
+}
+
+pub fn Game.take_back(edit self, seat: Size) {
+  if edit @phase is :exchanging(exchange) { exchange.take_back(seat) }
+}
+
+// The players who are still in, and haven't yet had their turn in the exchange.
+pub fn Game.waiting_seats(self) -> List<Size> {
+  :exchanging(exchange) = @phase else return []
+  @roster.seats_left().filter(seat => exchange.swaps[seat] is none)
+}
+
+pub fn Game.finish_exchange(edit self, now: Moment) {
+  // Nobody is left holding chips that have lost their value before they could trade them.
+  claim if not (old self).waiting_seats().is_empty() { identical(self, old self) }
+
+  if @waiting_seats().is_empty() and @phase is :exchanging(exchange) {
+    bank = exchange.finish()
+    @rest(now)
+    @bank = bank
+  }
+}
+
+// Leaves the small chips in play until a later break. It's too late once someone has traded.
+pub fn Game.skip_exchange(edit self, now: Moment) {
+  if @phase is :exchanging(exchange) and not exchange.has_begun() { @rest(now) }
+}
+
+// If an exchange outlasted its break, the next level begins now, so that it isn't cut short.
+fn Game.rest(edit self, now: Moment) {
+  @phase = :resting
+  if @timer.has_run_out(now) { @timer = Timer(now) }
+}

@@ -1,0 +1,86 @@
+import ./deal
+import ./samples { evening_of, minute, tournament_case }
+
+// With eight players and four hours, there are breaks at 60, 130 and 200 minutes, and the second
+// of them retires the 25s.
+fn new_game(players: Int = 8, minutes: Int = 240) -> Game {
+  bank = deal.deal(tournament_case(), players, 1m * minutes) else panic("the case is large enough")
+  level_minutes = timetable.suggested_level_minutes(1m * minutes)
+  Game(
+    bank,
+    List.filled_by(players, seat => "P{seat}"),
+    evening_of(minutes, level_minutes: level_minutes),
+  )
+}
+
+fn game_at(minutes: Int) -> Game {
+  var game = new_game()
+  game.advance(minute(minutes))
+  game
+}
+
+test "a level ends on time, and the next is the one that was announced" {
+  expect game_at(19).levels.size == 1
+  expect game_at(20).small_blind() == game_at(19).coming_levels(minute(19))[0].small_blind
+  expect game_at(20).timer.time_left(minute(20)) == 20m
+}
+
+test "a game that's left alone catches up as far as the first exchange" {
+  game = game_at(9999)
+  expect game.levels.map(level => level.starts_at) == [0, 20, 40, 70, 90, 110].map(minute)
+  expect game.phase is :exchanging(_) and not game.is_behind(minute(9999))
+}
+
+test "an exchange that outlasts its break takes nothing from the next level" {
+  var game = game_at(150)
+  for seat in 0..8 { game.serve(seat, [8]) }
+  game.finish_exchange(minute(150))
+  game.advance(minute(150))
+  expect game.phase is :playing and game.bank.smallest_chip() == 100
+  expect game.timer.time_left(minute(150)) == 20m
+}
+
+test "an exchange that has begun can't be skipped, or finished early" {
+  var game = game_at(130)
+  game.serve(0, [8])
+  game.skip_exchange(minute(131))
+  game.finish_exchange(minute(131))
+  expect game.waiting_seats() == [1, 2, 3, 4, 5, 6, 7]
+}
+
+test "the finish can't be moved into the past, or beyond the longest evening" {
+  expect new_game().can_move_finish(-15m, minute(224))
+  expect not new_game().can_move_finish(-15m, minute(225))
+  expect not new_game(minutes: 720).can_move_finish(15m, minute(0))
+}
+
+test "a game that nobody ends runs out of levels" {
+  var game = new_game()
+  for day in 1..=9 {
+    game.advance(minute(day * 1440))
+    game.skip_exchange(minute(day * 1440))
+  }
+
+  expect game.levels.size < 30 and not game.is_behind(minute(999_999))
+}
+
+// Plays a toy tournament, in which someone goes out whenever the average stack is under `patience`
+// big blinds. Returns the minute at which it ends.
+fn toy_finish(players: Int, minutes: Int, patience: Int) -> Int {
+  var game = new_game(players: players, minutes: minutes), now = 0
+  while not game.is_over() {
+    now += 5
+    game.advance(minute(now))
+    game.skip_exchange(minute(now))
+    average = game.bank.worth() / game.roster.players_left()
+    if game.phase is :playing and average <= patience * 2 * game.small_blind() {
+      game.knock_out(game.roster.seats_left()[0], minute(now))
+    }
+  }
+
+  now
+}
+
+test "cautious and reckless toy tables both finish within a level of the chosen time" {
+  expect 220 <= toy_finish(each(4, 8, 16), 240, each(6, 10, 15)) <= 260
+}
