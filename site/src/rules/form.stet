@@ -1,0 +1,138 @@
+// What the host enters before the game, as she typed it, and the sense that's made of it.
+import json { Json }
+import unicode
+import ./bank { Bank, PlayerCount }
+import ./chips { Color, Count, Pile, Piles, Value }
+import ./deal
+import ./game
+import ./timetable { Evening, Minutes }
+
+const shortest_evening = 30m
+const usual_evening = 4h
+
+pub data Row is Json { color: Color, value: Text = "", count: Text = "" }
+
+pub data Form is Json {
+  rows: List<Row>,
+  players: Text = "8",
+  names: Text = "",
+  finish: Moment = Moment.epoch(),
+  // Stacks are sized for the evening as it looked then, so they don't change as they're counted
+  // out.
+  planned_at: Moment = Moment.epoch(),
+  level_minutes: Minutes? = none,
+  break_minutes: Minutes = 10,
+}
+
+// What the host has to put right before the game can start.
+pub data Problem { advice: Text }
+
+pub fn Form.set_finish(edit self, finish: Moment, now: Moment) {
+  (@finish, @planned_at) = (finish, now)
+}
+
+// A form may have been saved this afternoon, or last month.
+pub fn Form.freshen(edit self, now: Moment) {
+  if @finish < now + shortest_evening {
+    @set_finish((now + usual_evening + 15m).round_down(30m), now)
+  } else if now - @planned_at > 1h {
+    @planned_at = now
+  }
+}
+
+pub fn Form.add_row(edit self) {
+  color = Color.all.first_where(color => not @rows.any(row => row.color == color)) else return
+  if @rows.size < chips.max_colors { @rows.push(Row { color }) }
+}
+
+// If another row has that color, the two trade colors.
+pub fn Form.set_color(edit self, position: Size, color: Color) {
+  previous = @rows[position].color
+  for edit row in @rows {
+    if row.color == color { row.color = previous }
+  }
+
+  @rows[position].color = color
+}
+
+pub fn Form.bank(self) -> Bank fails Problem {
+  (case, players) = (@case(), @player_count())
+  deal.deal(case, players, @finish - @planned_at) else fail Problem {
+    advice: "There aren't enough small chips for {players} players. Add some, or bring the values closer together.",
+  }
+}
+
+fn Form.case(self) -> Piles fails Problem {
+  var piles = List<Pile>()
+  for row in @rows {
+    if row.value.is_blank() and row.count.is_blank() { continue }
+    pile = row.pile()
+    if piles.first_where(other => other.value == pile.value) is some(twin) {
+      fail Problem {
+        advice: "The {twin.color.name} and {pile.color.name} chips need different values.",
+      }
+    }
+
+    piles.push(pile)
+  }
+
+  if piles.is_empty() {
+    fail Problem { advice: "Enter the chips that are in your case." }
+  }
+
+  Piles.of(piles) else fail Problem { advice: "A case can have up to {chips.max_colors} colors." }
+}
+
+fn Row.pile(self) -> Pile fails Problem {
+  value = Value.of(whole_number(@value) else 0) else fail Problem {
+    advice: "Give the {@color.name} chips a whole value from 1 to {chips.max_value.with_commas()}.",
+  }
+
+  count = Count.of(whole_number(@count) else -1) else fail Problem {
+    advice: "Say how many {@color.name} chips there are, up to {chips.max_count.with_commas()}.",
+  }
+
+  Pile { color: @color, value, count }
+}
+
+// Reads 1000 or 1,000. A comma anywhere else may be a decimal mark, so it isn't just dropped.
+pub fn whole_number(typed: Str) -> Int? {
+  text = typed.trim()
+  number = try text.replace(",", "").to_int()
+  if text.has(',') and text != number.with_commas() { none } else { number }
+}
+
+fn Form.player_count(self) -> PlayerCount fails Problem {
+  PlayerCount.of(whole_number(@players) else 0)
+    else fail Problem { advice: "A game takes from 2 to {bank.max_players} players." }
+}
+
+// Players who aren't named are known by their seats.
+pub fn Form.player_names(self) -> List<Text> fails Problem {
+  players = @player_count()
+  var names = List<Text>()
+  for part in @names.replace("\n", ",").split(',') {
+    name = unicode.trim(part)
+    if not name.is_empty() { names.push(name) }
+  }
+
+  if names.size > players {
+    fail Problem { advice: "There are {names.size} names for {players} players." }
+  }
+
+  for seat in names.size..players { names.push("Seat {seat + 1}") }
+  if names.first_where(name => names.count(other => other == name) > 1) is some(name) {
+    fail Problem { advice: "Two players are called {name}. Add an initial to tell them apart." }
+  }
+
+  names
+}
+
+pub fn Form.evening(self, start: Moment) -> Evening fails Problem {
+  if not (shortest_evening <= @finish - start <= game.longest_evening) {
+    fail Problem { advice: "Choose a time to go home that's from 30 minutes to 12 hours away." }
+  }
+
+  level_minutes = @level_minutes else timetable.suggested_level_minutes(@finish - @planned_at)
+  Evening { start, finish: @finish, level_minutes, break_minutes: @break_minutes }
+}

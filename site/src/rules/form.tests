@@ -1,0 +1,47 @@
+import ./presets { Preset }
+import ./samples { minute }
+
+fn filled_in() -> Form {
+  Form { rows: Preset.tournament.rows(), finish: minute(240), planned_at: minute(0) }
+}
+
+test "each preset deals for the usual sizes of table" {
+  form = Form {
+    ..filled_in(),
+    rows: each(Preset.starter, Preset.classic, Preset.tournament).rows(),
+    players: "{each(2..=10)}",
+  }
+
+  expect deal.opening_depth(form.bank()) >= 50
+}
+
+test "a comma can group thousands, but isn't taken for a decimal mark" {
+  expect [" 25 ", "1,000", "0,25", "2.5", ""].map(text => whole_number(text))
+    == [25, 1000, none, none, none]
+}
+
+test "names are trimmed, and the rest of the players go by their seats" {
+  form = Form { ..filled_in(), players: "4", names: " Ada ,, Bo\nCy," }
+  expect form.player_names() == ["Ada", "Bo", "Cy", "Seat 4"]
+}
+
+test "a finish that has passed gives way to one about four hours off" {
+  var form = filled_in()
+  form.freshen(minute(1010))
+  expect form.finish == minute(1260)
+}
+
+test "stacks are sized afresh after a long wait, but not after a short one" {
+  var form = filled_in()
+  form.freshen(minute(50))
+  expect form == filled_in()
+  form.freshen(minute(120))
+  expect form.finish == minute(240) and form.bank().worth() == 8 * 3000
+}
+
+test "no two rows have the same color" {
+  var form = Form { rows: Preset.starter.rows() }
+  form.add_row()
+  form.set_color(0, :blue)
+  expect form.rows.map(row => row.color) == [:blue, :red, :white, :green]
+}
