@@ -55,9 +55,12 @@ pub fn Form.set_color(edit self, position: Size, color: Color) {
   @rows[position].color = color
 }
 
+// This is to the nearest half hour, so that a minute under four hours is planned as four hours are.
+fn Form.planned_length(self) -> Duration { (@finish - @planned_at + 15m).round_down(30m) }
+
 pub fn Form.bank(self) -> Bank fails Problem {
   (case, players) = (@case(), @player_count())
-  deal.deal(case, players, @finish - @planned_at) else fail Problem {
+  deal.deal(case, players, @planned_length()) else fail Problem {
     advice: "There aren't enough small chips for {players} players. Add some, or bring the values closer together.",
   }
 }
@@ -133,6 +136,6 @@ pub fn Form.evening(self, start: Moment) -> Evening fails Problem {
     fail Problem { advice: "Choose a time to go home that's from 30 minutes to 12 hours away." }
   }
 
-  level_minutes = @level_minutes else timetable.suggested_level_minutes(@finish - @planned_at)
+  level_minutes = @level_minutes else timetable.suggested_level_minutes(@planned_length())
   Evening { start, finish: @finish, level_minutes, break_minutes: @break_minutes }
 }

@@ -1,0 +1,60 @@
+// The first screen, which shows what the form would deal as it's filled in.
+import ../rules/bank { Bank }
+import ../rules/chips
+import ../rules/deal
+import ../rules/form { Form }
+import ../rules/game { Game }
+import ../state/setup
+import ./case_form { CaseForm }
+import ./chip { Piles }
+import ./evening_form { EveningForm }
+
+type Preview = ready(Game) | blocked(advice: Text)
+
+fn preview_of(form: Form, start: Moment) -> Preview {
+  game = Game(form.bank(), form.player_names(), form.evening(start)) catch problem {
+    return :blocked(problem.advice)
+  }
+
+  :ready(game)
+}
+
+pub view SetupScreen() {
+  var now = Clock.now()
+  live preview = preview_of(setup.form, @now)
+
+  task freshen_form {
+    opened_at = Clock.now()
+    setup.change(it => it.freshen(opened_at))
+  }
+
+  <main class="setup">
+    <hgroup>
+      <h1>"Poker night, over by bedtime."</h1>
+      <p>
+        "Say what's in your case and when everyone wants to go home. The clock deals the stacks, steers the blinds as players drop out, and walks you through retiring the small chips."
+      </p>
+    </hgroup>
+    <div class="panels"><EveningForm/><CaseForm/></div>
+    <div class="panels">
+      match @preview {
+        :ready(game) => <StartingStack bank={game.bank}/>
+        :blocked(advice) => <section class="panel blocked">
+          <h2>"Not ready to deal"</h2><p role="alert">{advice}</p>
+        </section>
+      }
+    </div>
+  </main>
+}
+
+view StartingStack(bank: Bank) {
+  stack = deal.starting_stack(bank)
+
+  <section class="panel">
+    <header>
+      <h2>"Give each player {chips.worth(stack).with_commas()}"</h2>
+      <p class="muted">"{deal.opening_depth(bank)} big blinds"</p>
+    </header>
+    <div class="felt"><Piles piles={stack} label="Starting stack"/></div>
+  </section>
+}

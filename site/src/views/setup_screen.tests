@@ -1,0 +1,65 @@
+import test_tabs { BrowserTab, css, open_tab, role }
+
+with test_tabs
+
+fn stack(tab: BrowserTab) -> List<Text> { tab.texts(css(".pile-count")) }
+
+test "the first screen has already dealt a stack, and draws each chip of it" {
+  tab = open_tab("/")
+  expect tab.value("Home by") == "13:00"
+  expect tab.is_visible("Give each player 5,000") and tab.is_visible("100 big blinds")
+  expect stack(tab) == ["8 green", "8 black", "8 purple"]
+  expect tab.texts(css(".piles small")) == ["25 each", "100 each", "500 each"]
+  expect tab.count(css(".piles .layer")) == 24
+}
+
+test "the stack follows the finish, the players and the case, which are all remembered" {
+  tab = open_tab("/")
+  tab.type("Home by", "11:00")
+  expect stack(tab) == ["8 green", "8 black", "4 purple"]
+  tab.click("200 set")
+  tab.type("Players", "4")
+  tab.type("Color 3", "pink")
+  tab.reload()
+  expect stack(tab) == ["10 white", "8 red", "2 pink"] and tab.value("Home by") == "11:00"
+}
+
+test "a row that's left blank is ignored, and one that's half filled is pointed out" {
+  tab = open_tab("/")
+  tab.click("Add a color")
+  expect tab.is_visible("Give each player 5,000")
+  tab.type("Value of white", "5")
+  expect tab.is_visible("Say how many white chips there are, up to 9,999.")
+  tab.click("Remove white")
+  expect tab.is_visible("Give each player 5,000")
+}
+
+test "each mistake gets its own advice, in place of a stack" {
+  (field, typed, advice) = each(
+    ("Players", "1", "A game takes from 2 to 30 players."),
+    ("Players", "", "A game takes from 2 to 30 players."),
+    ("Value of black", "25", "The green and black chips need different values."),
+    ("Value of black", "0.5", "Give the black chips a whole value from 1 to 1,000,000."),
+    ("Home by", "09:10", "Choose a time to go home that's from 30 minutes to 12 hours away."),
+    ("Home by", "08:00", "Choose a time to go home that's from 30 minutes to 12 hours away."),
+    ("Names, if you like", "a,b,c,d,e,f,g,h,i", "There are 9 names for 8 players."),
+    (
+      "Names, if you like",
+      "Sam, Sam",
+      "Two players are called Sam. Add an initial to tell them apart.",
+    ),
+  )
+
+  tab = open_tab("/")
+  tab.type(field, typed)
+  expect tab.is_visible(advice) and stack(tab) == []
+}
+
+test "a case that's too small, or empty, isn't dealt" {
+  tab = open_tab("/")
+  tab.click("200 set")
+  tab.type("Players", "30")
+  expect tab.has_text(css(".blocked"), "There aren't enough small chips for 30 players.")
+  for color in ["white", "red", "blue"] { tab.click("Remove {color}") }
+  expect tab.is_visible("Enter the chips that are in your case.")
+}
