@@ -10,8 +10,9 @@
   --card: #0b2c21;
   --popover: #0b2c21;
   --muted: #164233;
-  --accent: #164233;
-  --muted-foreground: #a9c4b5;
+  --secondary: #1b4c3a;
+  --accent: #225a45;
+  --muted-foreground: #b7d0c2;
   --border: #25533f;
   --input: #62907a;
   --primary: #e8c170;
@@ -23,16 +24,11 @@
   --radius: 10px;
 }
 
-body {
+.page {
   min-height: 100dvh;
+  padding: 0 max(clamp(0.75rem, 3vw, 2rem), 50vw - 54rem) 3rem;
   background: radial-gradient(ellipse 90% 44rem at 50% 14rem, #155a40, #071f17) #071f17;
   font-variant-numeric: lining-nums tabular-nums;
-}
-
-.page {
-  max-width: 88rem;
-  margin-inline: auto;
-  padding: 0 clamp(0.75rem, 3vw, 2rem) 3rem;
 }
 
 .panel {
@@ -55,7 +51,7 @@ body {
   gap: 0.5rem 1rem;
 }
 
-.panel h2 { font-size: 1.4rem; }
+.panel h2 { margin: 0; font: 700 1.5rem var(--font-heading); }
 
 .panels {
   display: grid;

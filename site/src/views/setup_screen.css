@@ -12,6 +12,7 @@ hgroup p { max-width: 46rem; margin-top: 0.5rem; color: #cfe0d5; font-size: 1.05
   --muted-foreground: #d5e6db;
 }
 
+.start { justify-content: center; }
 .blocked { padding-block: 4rem; text-align: center; }
 .blocked p { color: var(--steeper); font-size: 1.1rem; }
 

@@ -1,10 +1,11 @@
 // The first screen, which shows what the form would deal as it's filled in.
-import ../rules/bank { Bank }
+import icons { Icon }
 import ../rules/chips
 import ../rules/deal
 import ../rules/form { Form }
 import ../rules/game { Game }
 import ../state/setup
+import ../state/tonight
 import ./case_form { CaseForm }
 import ./chip { Piles }
 import ./evening_form { EveningForm }
@@ -20,8 +21,8 @@ fn preview_of(form: Form, start: Moment) -> Preview {
 }
 
 pub view SetupScreen() {
-  var now = Clock.now()
-  live preview = preview_of(setup.form, @now)
+  live this_minute = tonight.now.round_down(1m)
+  live preview = preview_of(setup.form, @this_minute)
 
   task freshen_form {
     opened_at = Clock.now()
@@ -38,7 +39,7 @@ pub view SetupScreen() {
     <div class="panels"><EveningForm/><CaseForm/></div>
     <div class="panels">
       match @preview {
-        :ready(game) => <StartingStack bank={game.bank}/>
+        :ready(game) => <StartingStack game={game}/>
         :blocked(advice) => <section class="panel blocked">
           <h2>"Not ready to deal"</h2><p role="alert">{advice}</p>
         </section>
@@ -47,14 +48,19 @@ pub view SetupScreen() {
   </main>
 }
 
-view StartingStack(bank: Bank) {
-  stack = deal.starting_stack(bank)
+view StartingStack(game: Game) {
+  stack = deal.starting_stack(game.bank)
 
   <section class="panel">
     <header>
       <h2>"Give each player {chips.worth(stack).with_commas()}"</h2>
-      <p class="muted">"{deal.opening_depth(bank)} big blinds"</p>
+      <p class="muted">"{deal.opening_depth(game.bank)} big blinds"</p>
     </header>
     <div class="felt"><Piles piles={stack} label="Starting stack"/></div>
+    <div class="row start">
+      <button class="primary large" on.click={tonight.start(game)}>
+        <Icon name={icons.play}/>"Start the clock"
+      </button>
+    </div>
   </section>
 }

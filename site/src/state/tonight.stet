@@ -1,0 +1,55 @@
+// Tonight's game. It's saved at each change, so it survives a reload and is the same in every tab.
+import json { Json }
+import storage
+import ../rules/game { Game }
+import ../rules/plan { PlannedLevel }
+import ../rules/timetable { Evening }
+
+data Tonight is Json { game: Game? = none }
+
+live saved = storage.slot("tonight", Tonight {})
+
+// All times are in whole seconds, so that the countdown changes just as the clock ticks.
+var this_second = Clock.now().round_down(1s)
+
+pub live game = @saved.value.game
+pub live now = @this_second
+pub live coming: List<PlannedLevel> = @game?.coming_levels(@now) else []
+
+task tick {
+  loop {
+    catch_up()
+    await sleep(@this_second + 1s - Clock.now())
+  }
+}
+
+fn catch_up() {
+  @this_second = Clock.now().round_down(1s)
+  moment = @now
+  if @game?.is_behind(moment) == true { save_change(it => it.advance(moment)) }
+}
+
+fn save_change(make_change: pure fn(edit Game)) {
+  @saved.change(it => if edit it.game is some(current) { make_change(edit current) })
+}
+
+// Changes the game as it stands at this moment, which is passed too.
+pub fn change(make_change: pure fn(edit Game, Moment)) {
+  catch_up()
+  moment = @now
+  save_change(it => make_change(edit it, moment))
+  catch_up()
+}
+
+// Starts a game with the stacks that the host was shown, since she has already counted them out.
+pub fn start(preview: Game) {
+  catch_up()
+  started = Game(preview.bank, preview.roster.names, Evening { ..preview.evening, start: @now })
+  @saved.set(Tonight { game: started })
+}
+
+pub fn end() { @saved.set(Tonight {}) }
+
+pub fn toggle_pause() {
+  change((it, moment) => if it.timer.is_paused() { it.resume(moment) } else { it.pause(moment) })
+}

@@ -1,0 +1,84 @@
+// The screen that stays up all evening. Its top half is meant to be read from across the room.
+import icons { Icon }
+import locale
+import ../rules/game { Game }
+import ../state/tonight
+import ./chip { Chip }
+import ./dial { Dial }
+import ./words { blinds_text, countdown }
+
+pub view ClockScreen(game: Game) {
+  stage = if game.phase is :playing { blinds_text(game.small_blind()) } else { "Break" }
+
+  <title>"{countdown(game.timer.time_left(tonight.now))} · {stage}"</title>
+  <main class="panels">
+    <div class="stage">
+      <div class="clock"><Dial game={game}/><Controls game={game}/></div>
+      <div class="board"><Blinds game={game}/><Figures game={game}/></div>
+    </div>
+  </main>
+}
+
+view Controls(game: Game) {
+  <div class="row controls">
+    <button class="large" class.primary={game.timer.is_paused()} on.click={tonight.toggle_pause()}>
+      if game.timer.is_paused() {
+        <Icon name={icons.play}/>"Resume"
+      } else {
+        <Icon name={icons.pause}/>"Pause"
+      }
+    </button>
+    if game.phase is :resting {
+      <button class="large" on.click={tonight.change((it, now) => it.end_break(now))}>
+        "End the break"
+      </button>
+    }
+  </div>
+}
+
+view Blinds(game: Game) {
+  next = tonight.coming.first()
+  is_playing = game.phase is :playing
+  shown = blinds_text(
+    if is_playing { game.small_blind() } else { next?.small_blind else game.small_blind() }
+  )
+
+  <div role="status">
+    <p class="eyebrow">
+      if is_playing { "Blinds" } else { "After the break" }
+    </p>
+    <p class="blinds" style.font-size="{min(180 / shown.size, 19)}cqi">{shown}</p>
+    if is_playing {
+      <p class="next">
+        match next {
+          some(level)
+            if level.follows_break => "Next: a break, then {blinds_text(level.small_blind)}"
+          some(level) => "Next: {blinds_text(level.small_blind)}"
+          none => "These blinds stay until someone wins."
+        }
+      </p>
+    }
+  </div>
+}
+
+view Figures(game: Game) {
+  players_left = game.roster.players_left()
+
+  <dl class="figures">
+    <div><dt class="eyebrow">"Players"</dt><dd>"{players_left} of {game.bank.players}"</dd></div>
+    <div>
+      <dt class="eyebrow">"Average stack"</dt>
+      <dd>{(game.bank.worth() / players_left).with_commas()}</dd>
+    </div>
+    <div><dt class="eyebrow">"Home by"</dt><dd>{locale.moment_time(game.evening.finish)}</dd></div>
+    <div>
+      <dt class="eyebrow">"In play"</dt>
+      <dd class="in-play">
+        for stock in game.bank.stocks key stock.value {
+          <Chip color={stock.color} value={stock.value}/>
+          <span class="sr-only">"{stock.color.name} {stock.value}"</span>
+        }
+      </dd>
+    </div>
+  </dl>
+}

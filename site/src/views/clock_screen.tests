@@ -1,0 +1,83 @@
+import test_tabs { css, open_blank_tab, open_tab, wait }
+import ./host { clock_face, come_back_after, shown, start_game }
+
+with test_tabs
+
+test "a level counts down, and gives way to the one that it announced" {
+  tab = start_game()
+  expect clock_face(tab) == "Level 1 | 20:00 | 25 / 50 | Next: 50 / 100"
+  expect shown(tab, ".figures dd:not(.in-play)") == ["8 of 8", "5,000", "1:00 PM"]
+  expect shown(tab, ".in-play .sr-only") == ["green 25", "black 100", "purple 500"]
+
+  wait(19m + 59s)
+  expect tab.title() == "0:01 · 25 / 50"
+  expect tab.attribute(css(".last-minute .ring"), "stroke-dasharray") == "1 1200"
+  wait(1s)
+  expect clock_face(tab) == "Level 2 | 20:00 | 50 / 100 | Next: 75 / 150"
+}
+
+test "a pause holds the clock, even through a reload" {
+  tab = start_game()
+  wait(5s)
+  tab.click("Pause")
+  later = come_back_after(tab, 30m)
+  expect later.is_visible("Paused") and later.is_visible("19:55")
+  later.click("Resume")
+  wait(5s)
+  expect later.is_visible("19:50") and not later.is_visible("Paused")
+}
+
+test "the clock runs while the page is closed, and a break can be ended early" {
+  tab = come_back_after(start_game(), 59m)
+  expect clock_face(tab) == "Level 3 | 1:00 | 75 / 150 | Next: a break, then 100 / 200"
+  wait(2m)
+  expect clock_face(tab) == "Break | 9:00 | 100 / 200"
+  tab.click("End the break")
+  expect clock_face(tab) == "Level 4 | 20:00 | 100 / 200 | Next: 150 / 300"
+}
+
+test "two tabs that both see a level end move on by just one level" {
+  first = come_back_after(start_game(), 19m)
+  second = open_tab("/")
+  wait(70s)
+  second.click("Pause")
+  wait(5s)
+  expect clock_face(first) == "Level 2 | 19:50 | 50 / 100 | Next: 75 / 150"
+  expect clock_face(second) == clock_face(first)
+}
+
+test "ending a game takes a second answer" {
+  tab = start_game()
+  tab.click("End game")
+  tab.click("Keep playing")
+  expect tab.is_visible("Level 1")
+  tab.click("End game")
+  tab.click("End it")
+  expect tab.value("Names, if you like").starts_with("Ada") and tab.title() == "Last Hand"
+}
+
+test "the stacks don't change while the host counts them out" {
+  tab = come_back_after(open_tab("/"), 55m)
+  expect tab.is_visible("Give each player 5,000")
+  tab.click("Start the clock")
+  expect tab.is_visible("5,000") and tab.is_visible("20:00")
+}
+
+test "a finish after midnight is tomorrow, in the host's own time zone" {
+  tab = open_blank_tab()
+  tab.set_time_zone("Asia/Tokyo")
+  tab.visit("/")
+  expect tab.value("Home by") == "22:00"
+  tab.type("Home by", "00:30")
+  tab.type("Levels", "15 min")
+  tab.click("Start the clock")
+  expect shown(tab, ".figures dd").has("12:30 AM") and tab.is_visible("15:00")
+}
+
+test "a saved game that breaks a rule isn't loaded" {
+  tab = start_game()
+  saved = tab.stored(:local, "tonight") else panic("the game was saved")
+  tab.store(:local, "tonight", saved.replace(`"small_blind":25,`, `"small_blind":30,`))
+  tab.reload()
+  expect tab.is_visible("Start the clock")
+}

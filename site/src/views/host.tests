@@ -1,0 +1,27 @@
+// Steps that several page tests share. A test begins at 9:00 AM, so unless it changes the form, it
+// has eight players of 5,000 each until 1:00 PM, with levels of 20 minutes.
+import test_tabs { BrowserTab, css, open_tab, wait }
+
+pub fn start_game() -> BrowserTab {
+  tab = open_tab("/")
+  tab.type("Names, if you like", "Ada, Bo, Cy, Di, Ed, Flo, Gus, Hal")
+  tab.click("Start the clock")
+  tab
+}
+
+// Closes the page, and opens it again later.
+pub fn come_back_after(tab: BrowserTab, time: Duration) -> BrowserTab {
+  tab.close()
+  wait(time)
+  open_tab("/")
+}
+
+// Browsers differ in the kind of space that they put before AM.
+pub fn shown(tab: BrowserTab, selector: Str) -> List<Text> {
+  tab.texts(css(selector)).map(text => text.replace("\u{202f}", " "))
+}
+
+// The level, the time that's left, the blinds and what's next.
+pub fn clock_face(tab: BrowserTab) -> Text {
+  shown(tab, "h1, [role=timer], .blinds, .next").join(" | ")
+}
