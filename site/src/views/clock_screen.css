@@ -39,3 +39,9 @@
   .board { text-align: start; }
   .figures { display: flex; flex-wrap: wrap; justify-content: space-between; }
 }
+
+.desk { display: grid; grid-template-columns: minmax(0, 1fr); align-items: start; gap: 1.25rem; }
+
+@media (width > 50rem) {
+  .desk { grid-template-columns: minmax(0, 1fr) minmax(0, 2fr); }
+}

@@ -5,6 +5,7 @@ import ../rules/game { Game }
 import ../state/tonight
 import ./chip { Chip }
 import ./dial { Dial }
+import ./players { Players }
 import ./words { blinds_text, countdown }
 
 pub view ClockScreen(game: Game) {
@@ -16,6 +17,7 @@ pub view ClockScreen(game: Game) {
       <div class="clock"><Dial game={game}/><Controls game={game}/></div>
       <div class="board"><Blinds game={game}/><Figures game={game}/></div>
     </div>
+    <div class="desk"><Players roster={game.roster}/></div>
   </main>
 }
 

@@ -4,7 +4,9 @@ import ../state/tonight
 pub view TopBar() {
   <header class="top-bar">
     <p class="wordmark"><img src="/icon.svg" alt="" width="28" height="28"/>"Last Hand"</p>
-    if tonight.game is not none {
+    if tonight.game?.is_over() == true {
+      <button class="primary" on.click={tonight.end()}>"New game"</button>
+    } else if tonight.game is not none {
       <button class="ghost" on.click={await end_game()}>"End game"</button>
     }
   </header>

@@ -11,3 +11,17 @@ pub fn countdown(left: Duration) -> Text {
 
 expect blinds_text(500) == "500 / 1,000"
 expect [0s, 61s, 20m].map(countdown) == ["0:00", "1:01", "20:00"]
+
+pub fn ordinal(place: Int) -> Text {
+  suffix = match place % 10 {
+    _ if place % 100 is 11..=13 => "th"
+    1 => "st"
+    2 => "nd"
+    3 => "rd"
+    else => "th"
+  }
+
+  "{place}{suffix}"
+}
+
+expect [2, 3, 4, 11, 13, 21].map(ordinal) == ["2nd", "3rd", "4th", "11th", "13th", "21st"]

@@ -1,0 +1,37 @@
+// The last screen, with the winner and the order in which the rest went out.
+import icons { Icon }
+import locale
+import ../rules/game { Game }
+import ../state/tonight
+import ./words { ordinal }
+
+pub view ResultsScreen(game: Game, winner: Size) {
+  names = game.roster.names
+  last = game.roster.knockouts.last() else return
+
+  <main class="results">
+    <div class="trophy"><Icon name={icons.trophy}/></div>
+    <h1 tabindex="-1" autofocus>"{names[winner]} wins"</h1>
+    <p class="ending">
+      "The last hand was at {locale.moment_time(last.at)}, {punctuality(last.at, game.evening.finish)}."
+    </p>
+    <ol class="panel" aria-label="Runners-up">
+      for position, knockout in reverse game.roster.knockouts key knockout.seat {
+        <li>
+          <b>{ordinal(names.size - position)}</b>
+          <span>{names[knockout.seat]}</span>
+          <small>{locale.moment_time(knockout.at)}</small>
+        </li>
+      }
+    </ol>
+    <button class="ghost" on.click={tonight.change((it, _) => it.bring_back(last.seat))}>
+      <Icon name={icons.undo_2}/>"Undo the last knockout"
+    </button>
+  </main>
+}
+
+fn punctuality(ended: Moment, finish: Moment) -> Text {
+  minutes = (ended.round_down(1m) - finish) / 1m
+  if minutes == 0 { return "right on time" }
+  "{minutes.abs().with_noun("minute", "minutes")} {if minutes < 0 { "early" } else { "late" }}"
+}
