@@ -1,4 +1,5 @@
 import widgets/dialog
+import widgets/toasts
 import ./state/tonight
 import ./views/clock_screen { ClockScreen }
 import ./views/results_screen { ResultsScreen }
@@ -17,5 +18,6 @@ view Page() {
       none => <SetupScreen/>
     }
     <dialog.ConfirmDialog/>
+    <toasts.ToastList/>
   </div>
 }

@@ -1,5 +1,6 @@
 // Pictures of chips.
 import ../rules/chips { Color, Pile }
+import ./words { pile_text }
 
 const chips_in_a_column = 10
 const most_chips_drawn = 60
@@ -28,7 +29,7 @@ pub view Piles(piles: [Pile], label: Str) {
     for pile in piles key pile.value {
       <li>
         <Columns pile={pile}/>
-        <span class="pile-count">"{pile.count} {pile.color.name}"</span>
+        <span class="pile-count">{pile_text(pile)}</span>
         <small>"{pile.value.with_commas()} each"</small>
       </li>
     }

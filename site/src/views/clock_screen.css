@@ -6,7 +6,7 @@
   padding-block: 0.5rem 1rem;
 }
 
-.clock { display: grid; gap: 1.25rem; justify-self: center; width: min(100%, 20rem); }
+.clock { display: grid; gap: 1.25rem; place-self: start center; width: min(100%, 20rem); }
 .controls { justify-content: center; }
 .board { container-type: inline-size; text-align: center; }
 .board .eyebrow { font-size: max(0.8rem, 1.7cqi); }

@@ -5,6 +5,7 @@ import ../rules/game { Game }
 import ../state/tonight
 import ./chip { Chip }
 import ./dial { Dial }
+import ./exchange_panel { ExchangePanel }
 import ./players { Players }
 import ./words { blinds_text, countdown }
 
@@ -15,7 +16,11 @@ pub view ClockScreen(game: Game) {
   <main class="panels">
     <div class="stage">
       <div class="clock"><Dial game={game}/><Controls game={game}/></div>
-      <div class="board"><Blinds game={game}/><Figures game={game}/></div>
+      if game.phase is :exchanging(exchange) {
+        <ExchangePanel key={game.levels.size} game={game} exchange={exchange}/>
+      } else {
+        <div class="board"><Blinds game={game}/><Figures game={game}/></div>
+      }
     </div>
     <div class="desk"><Players roster={game.roster}/></div>
   </main>

@@ -1,5 +1,7 @@
 // How blinds, times and places are written.
+import ../rules/bank { Stock }
 import ../rules/blinds { big_blind }
+import ../rules/chips { Pile }
 
 pub fn blinds_text(small_blind: Int) -> Text {
   "{small_blind.with_commas()} / {big_blind(small_blind).with_commas()}"
@@ -25,3 +27,14 @@ pub fn ordinal(place: Int) -> Text {
 }
 
 expect [2, 3, 4, 11, 13, 21].map(ordinal) == ["2nd", "3rd", "4th", "11th", "13th", "21st"]
+
+pub fn pile_text(pile: Pile) -> Text { "{pile.count} {pile.color.name}" }
+
+// Leaves out the piles that are empty.
+pub fn piles_text(piles: [Pile]) -> Text {
+  parts = piles.filter(pile => pile.count > 0).map(pile_text)
+  if parts.is_empty() { "nothing" } else { parts.join(" and ") }
+}
+
+// A color and its value, as in "green 25s".
+pub fn chips_name(stock: Stock) -> Text { "{stock.color.name} {stock.value.with_commas()}s" }

@@ -1,0 +1,99 @@
+import test_tabs { BrowserTab, css }
+import ./host { clock_face, come_back_after, shown, start_game }
+
+with test_tabs
+
+// At the second break, 64 greens are on the table, and 86 blacks are in the case.
+fn reach_exchange() -> BrowserTab { come_back_after(start_game(), 130m) }
+
+fn trade(tab: BrowserTab, counts: [Int]) {
+  for count in counts {
+    tab.type("How many green", "{count}")
+    tab.press("enter")
+  }
+}
+
+test "a swap and its rounding are shown before it's made, and are then kept in the ledger" {
+  tab = reach_exchange()
+  expect tab.is_visible("Retire the green 25s") and tab.is_visible("Ada hands in")
+  tab.type("How many green", "9")
+  expect shown(tab, ".sum") == ["225 becomes 300, rounded up by 75"]
+  expect tab.count(css(".receives .layer")) == 3
+  tab.click("Hand over 3 black")
+  expect tab.is_visible("Bo hands in") and tab.is_focused("How many green")
+
+  tab.type("How many green", "4")
+  expect shown(tab, ".sum") == ["100 becomes 100, with no rounding"]
+  tab.press("enter")
+  tab.reload()
+  expect shown(tab, ".ledger tbody tr > *").join(", ")
+    == "Ada, 9 green, 3 black, +75, Recount, Bo, 4 green, 1 black, none, Recount"
+  expect shown(tab, ".totals")
+    == ["The case has 82 black left. Rounding has added 75 to the table."]
+}
+
+test "a finished exchange retires the color, and adds its rounding to the stacks" {
+  tab = reach_exchange()
+  trade(tab, [9, 1, 13, 0, 17, 8, 10, 6])
+  expect tab.is_visible("Everyone has traded, and every small chip is back in the case.")
+  expect shown(tab, ".totals")
+    == ["The case has 66 black left. Rounding has added 400 to the table."]
+  tab.click("Finish the exchange")
+  expect shown(tab, ".in-play .sr-only") == ["black 100", "purple 500"] and tab.is_visible("5,050")
+  expect clock_face(tab) == "Break | 10:00 | 300 / 600"
+}
+
+test "Enter does nothing until there's a count, so pressing it twice skips nobody" {
+  tab = reach_exchange()
+  trade(tab, [9])
+  tab.type("How many green", each("", "-1", "2.5", "lots"))
+  tab.press("enter")
+  expect tab.is_visible("Bo hands in") and tab.is_disabled("Next player")
+}
+
+test "a count that's more than the table has is refused, and an earlier slip can be recounted" {
+  tab = reach_exchange()
+  trade(tab, [60, 5])
+  expect tab.has_text(css(".miscount"), "left on the table: 4 green.")
+    and tab.is_visible("Bo hands in")
+  tab.click("Recount Ada")
+  expect tab.is_visible("Take 15 black back from Ada, and return 60 green.")
+  trade(tab, [6, 5])
+  expect shown(tab, ".totals")
+    == ["The case has 82 black left. Rounding has added 125 to the table."]
+}
+
+test "players can go out of turn, those who are out have none, and missing chips are pointed out" {
+  tab = reach_exchange()
+  tab.type("How many green", "7")
+  tab.click("Cy")
+  expect tab.is_visible("Cy hands in") and tab.value("How many green") == ""
+  trade(tab, [30])
+  for name in ["Ada", "Di", "Ed", "Flo", "Gus"] { tab.click("Knock out {name}") }
+  expect shown(tab, ".queue button") == ["Bo", "Hal"]
+  trade(tab, [30, 1])
+  expect tab.has_text(css(".missing"), "Still missing: 3 green.")
+  tab.click("Bring back Di")
+  expect tab.is_visible("Di hands in") and not tab.is_visible("Finish the exchange")
+}
+
+test "the next level waits for a slow exchange, and then runs in full" {
+  first = reach_exchange()
+  trade(first, [8])
+  tab = come_back_after(first, 15m)
+  expect clock_face(tab) == "Break | 0:00" and not tab.is_visible("Keep them for now")
+  trade(tab, [8; 7])
+  tab.click("Finish the exchange")
+  expect clock_face(tab).starts_with("Level 7 | 20:00 | 300 / 600")
+}
+
+test "chips that were kept are retired at the next break, along with the next color" {
+  first = reach_exchange()
+  first.click("Keep them for now")
+  expect shown(first, ".in-play .sr-only").has("green 25")
+  tab = come_back_after(first, 70m)
+  expect tab.is_visible("Retire the green 25s and black 100s")
+  trade(tab, [3])
+  tab.type("How many black", "11")
+  expect shown(tab, "h3, .sum") == ["Ada hands in", "1,175 becomes 1,500, rounded up by 325"]
+}

@@ -1,0 +1,27 @@
+.turn {
+  display: grid;
+  grid-template-columns: repeat(auto-fit, minmax(min(100%, 16rem), 1fr));
+  gap: 1rem 2rem;
+  max-width: none;
+}
+
+.hands-in { display: grid; align-content: center; gap: 0.9rem; }
+h3 { margin: 0; overflow-wrap: anywhere; font-size: 1.5rem; }
+.count { --chip-size: 4rem; display: flex; align-items: center; gap: 0.9rem; font-size: 1.75rem; }
+.count input { flex: 1; width: 0; height: 4rem; font-size: 2rem; font-weight: 700; text-align: center; }
+
+.receives {
+  display: grid;
+  place-content: center;
+  gap: 0.5rem;
+  min-height: 15rem;
+  padding: 1rem;
+  border-radius: 1rem;
+  background: radial-gradient(ellipse, #165c42, #0f4632);
+  box-shadow: inset 0 0 1.25rem #0007;
+  font-size: 1.1rem;
+  text-align: center;
+}
+
+strong { color: var(--primary); }
+.miscount { color: #ffcab5; }
