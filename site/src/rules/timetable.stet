@@ -27,12 +27,14 @@ pub fn Evening.break_length(self) -> Duration { 1m * @break_minutes }
 pub fn Evening.progress(self, at: Moment) -> F64 {
   if at >= @finish { return 1.0 }
   if at <= @start { return 0.0 }
-  (at - @start).float_seconds() / (@finish - @start).float_seconds()
+  start = @start.round_down(1m)
+  (at.round_down(1m) - start).float_seconds() / (@finish - start).float_seconds()
 }
 
-// A level is overtime if most of it would come after the finish.
+// A level is overtime if most of it would come after the finish. Like `progress`, this ignores
+// seconds, so that a plan stands for the whole of the minute in which it's shown.
 pub fn Evening.is_overtime(self, starts_at: Moment) -> Bool {
-  starts_at + @level_length() / 2 > @finish
+  starts_at.round_down(1m) + @level_length() / 2 > @finish
 }
 
 // Returns the levels that fit between `from` and the finish. If none does, there's one of overtime.

@@ -6,6 +6,7 @@ import ../state/tonight
 import ./chip { Chip }
 import ./dial { Dial }
 import ./exchange_panel { ExchangePanel }
+import ./outlook { Outlook }
 import ./players { Players }
 import ./words { blinds_text, countdown }
 
@@ -22,8 +23,25 @@ pub view ClockScreen(game: Game) {
         <div class="board"><Blinds game={game}/><Figures game={game}/></div>
       }
     </div>
-    <div class="desk"><Players roster={game.roster}/></div>
+    <div class="desk">
+      <Players roster={game.roster}/>
+      <Outlook game={game} now={tonight.now}>
+        <div class="row">
+          <MoveFinish game={game} shift={-15m} label="Finish 15 min sooner"/>
+          <MoveFinish game={game} shift={15m} label="15 min later"/>
+        </div>
+      </Outlook>
+    </div>
   </main>
+}
+
+view MoveFinish(game: Game, shift: Duration, label: Str) {
+  <button
+    disabled={not game.can_move_finish(shift, tonight.now)}
+    on.click={tonight.change((it, now) => it.move_finish(shift, now))}
+  >
+    {label}
+  </button>
 }
 
 view Controls(game: Game) {

@@ -34,8 +34,12 @@ pub view Ledger(exchange: Exchange, names: [Text], on.recount: Size) {
     data_table.actions_column("Corrections", width: 110),
   ]
 
-  live table =
-    data_table.table(entries(exchange, names), entry => "{entry.seat}", @columns, is_paged: false)
+  live table = data_table.table(
+    entries(exchange, names),
+    entry => "{entry.seat}",
+    @columns,
+    data_table.Query { page_size: 50 },
+  )
 
   // The page only undoes its own figures, so the host has to be told to undo the real swap too.
   fn recount(entry: Entry) {
@@ -47,7 +51,7 @@ pub view Ledger(exchange: Exchange, names: [Text], on.recount: Size) {
     tonight.change((it, _) => it.take_back(entry.seat))
   }
 
-  <data_table.Table table={@table} label="Swaps so far" class="ledger" style.max-height="32rem">
+  <data_table.Table table={@table} label="Swaps so far" class="ledger">
     view cell(entry, field) {
       if field == "actions" {
         <button class="ghost small" aria-label="Recount {entry.player}" on.click={recount(entry)}>

@@ -9,6 +9,7 @@ import ../state/tonight
 import ./case_form { CaseForm }
 import ./chip { Piles }
 import ./evening_form { EveningForm }
+import ./outlook { Outlook }
 
 type Preview = ready(Game) | blocked(advice: Text)
 
@@ -39,7 +40,12 @@ pub view SetupScreen() {
     <div class="panels"><EveningForm/><CaseForm/></div>
     <div class="panels">
       match @preview {
-        :ready(game) => <StartingStack game={game}/>
+        :ready(game) => {
+          <StartingStack game={game}/>
+          <Outlook game={game} now={@this_minute}>
+            <p class="muted">"{game.evening.level_minutes} minutes each"</p>
+          </Outlook>
+        }
         :blocked(advice) => <section class="panel blocked">
           <h2>"Not ready to deal"</h2><p role="alert">{advice}</p>
         </section>

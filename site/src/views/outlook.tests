@@ -1,0 +1,52 @@
+import test_tabs { BrowserTab, open_tab }
+import ./host { clock_face, come_back_after, shown, start_game }
+
+with test_tabs
+
+fn schedule(tab: BrowserTab) -> List<Text> {
+  var lines = List<Text>()
+  for cells in shown(tab, ".schedule tbody tr > *").chunks(3) { lines.push(cells.join(", ")) }
+  lines
+}
+
+test "the schedule that's previewed is the one that the game starts with" {
+  tab = open_tab("/")
+  previewed = schedule(tab)
+  expect previewed == [
+    "Now, 1, 25 / 50",
+    "9:20 AM, 2, 50 / 100",
+    "9:40 AM, 3, 75 / 150",
+    "10:00 AM, Break, ",
+    "10:10 AM, 4, 100 / 200",
+    "10:30 AM, 5, 150 / 300",
+    "10:50 AM, 6, 200 / 400",
+    "11:10 AM, Break, Retire green 25s",
+    "11:20 AM, 7, 300 / 600",
+    "11:40 AM, 8, 400 / 800",
+    "12:00 PM, 9, 600 / 1,200",
+    "12:20 PM, Break, ",
+    "12:30 PM, 10, 800 / 1,600",
+    "12:50 PM, 11, 1,000 / 2,000",
+  ]
+
+  later = come_back_after(tab, 20s)
+  later.click("Start the clock")
+  expect schedule(later) == previewed
+}
+
+test "the longest schedule is shown to its end" {
+  tab = open_tab("/")
+  tab.type("Home by", "21:00")
+  tab.type("Levels", "5 min")
+  tab.type("Breaks", "5 min")
+  expect schedule(tab).last()?.starts_with("8:55 PM, 121, ") == true
+}
+
+test "moving the finish replans the coming levels, and leaves the running one" {
+  tab = come_back_after(start_game(), 25m)
+  for _ in 0..9 { tab.click("Finish 15 min sooner") }
+  tab.click("15 min later")
+  expect shown(tab, ".figures dd").has("11:00 AM")
+  expect clock_face(tab) == "Level 2 | 15:00 | 50 / 100 | Next: 100 / 200"
+  expect schedule(tab).last() == "10:50 AM, 6, 800 / 1,600"
+}

@@ -1,0 +1,2 @@
+.schedule { max-height: 21rem; }
+.on-break { color: var(--eased); }
