@@ -1,4 +1,4 @@
-import test_tabs { BrowserTab, open_tab }
+import test_tabs { BrowserTab, css, open_tab }
 import ./host { clock_face, come_back_after, shown, start_game }
 
 with test_tabs
@@ -49,4 +49,36 @@ test "moving the finish replans the coming levels, and leaves the running one" {
   expect shown(tab, ".figures dd").has("11:00 AM")
   expect clock_face(tab) == "Level 2 | 15:00 | 50 / 100 | Next: 100 / 200"
   expect schedule(tab).last() == "10:50 AM, 6, 800 / 1,600"
+}
+
+test "the page says when the plan has steepened or eased, and by how much" {
+  first = start_game()
+  expect shown(first, ".drift") == []
+  tab = come_back_after(first, 95m)
+  expect shown(tab, ".drift") == [
+    "Steeper. The blinds now reach 1,500 / 3,000 by 1:00 PM, where the opening plan had 1,000 / 2,000.",
+  ]
+  for name in ["Ada", "Bo", "Cy", "Di"] { tab.click("Knock out {name}") }
+  expect shown(tab, ".drift") == [
+    "Eased. The blinds now reach 500 / 1,000 by 1:00 PM, where the opening plan had 1,000 / 2,000.",
+  ]
+  expect schedule(tab).last() == "12:50 PM, 11, 500 / 1,000"
+}
+
+test "the chart draws each level at its time and its height, beside the opening plan" {
+  tab = come_back_after(start_game(), 95m)
+  expect ["played", "running", "planned"].map(status => tab.count(css(".bar.{status}")))
+    == [4, 1, 6]
+  expect shown(tab, ".axes text") == ["3,000 big blind", "1,500", "9:00 AM", "1:00 PM"]
+
+  // The plot is 400 wide for 250 minutes, and 300 high for a big blind of 3,000.
+  expect measure(tab, ".bar.running", "x") == 144.0
+    and measure(tab, ".bar.running", "width") == 32.0
+  expect measure(tab, ".bar.running", "height") == 30.0
+  expect measure(tab, ".finish", "x1") == 384.0
+  expect measure(tab, "line.opening:last-of-type", "y1") == -200.0
+}
+
+fn measure(tab: BrowserTab, selector: Str, name: Str) -> F64? {
+  tab.attribute(css(selector), name)?.to_float()
 }
