@@ -5,7 +5,7 @@
 /* The page is a card table, so it's green felt whatever the device's theme is. */
 :root {
   color-scheme: dark;
-  --background: #0a2a1f;
+  --background: #0b2c21;
   --foreground: #f6f0df;
   --card: #0b2c21;
   --popover: #0b2c21;
@@ -30,6 +30,8 @@
   background: radial-gradient(ellipse 90% 44rem at 50% 14rem, #155a40, #071f17) #071f17;
   font-variant-numeric: lining-nums tabular-nums;
 }
+
+.page :where(p) { margin-block: 0; }
 
 .panel {
   display: grid;
