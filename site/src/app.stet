@@ -1,5 +1,4 @@
 import widgets/dialog
-import widgets/toasts
 import ./state/tonight
 import ./views/clock_screen { ClockScreen }
 import ./views/results_screen { ResultsScreen }
@@ -18,6 +17,5 @@ view Page() {
       none => <SetupScreen/>
     }
     <dialog.ConfirmDialog/>
-    <toasts.ToastList/>
   </div>
 }

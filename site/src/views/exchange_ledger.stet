@@ -1,7 +1,7 @@
 // The swaps that an exchange has made so far, each with its rounding.
 import fields
 import extra/data_table
-import widgets/toasts
+import widgets/dialog
 import ../rules/exchange { Exchange }
 import ../state/tonight
 import ./words { piles_text }
@@ -42,19 +42,21 @@ pub view Ledger(exchange: Exchange, names: [Text], on.recount: Size) {
   )
 
   // The page only undoes its own figures, so the host has to be told to undo the real swap too.
-  fn recount(entry: Entry) {
-    toasts.show(
-      "Take {entry.received} back from {entry.player}, and return {entry.handed_in}.",
-      duration: 10s,
-    )
-    on.recount(entry.seat)
+  fn recount(take entry: Entry) {
+    detail = "{entry.player} got {entry.received}. Put things back as they were, and count again."
+    if not await dialog.confirm("Undo this swap?", detail: detail, accept: "Undo it") { return }
+    await on.recount(entry.seat)
     tonight.change((it, _) => it.take_back(entry.seat))
   }
 
   <data_table.Table table={@table} label="Swaps so far" class="ledger">
     view cell(entry, field) {
       if field == "actions" {
-        <button class="ghost small" aria-label="Recount {entry.player}" on.click={recount(entry)}>
+        <button
+          class="ghost small"
+          aria-label="Recount {entry.player}"
+          on.click={await recount(entry)}
+        >
           "Recount"
         </button>
       } else {

@@ -57,7 +57,9 @@ test "a count that's more than the table has is refused, and an earlier slip can
   expect tab.has_text(css(".miscount"), "left on the table: 4 green.")
     and tab.is_visible("Bo hands in")
   tab.click("Recount Ada")
-  expect tab.is_visible("Take 15 black back from Ada, and return 60 green.")
+  expect tab.is_visible("Ada got 15 black. Put things back as they were, and count again.")
+  tab.click("Undo it")
+  expect tab.is_visible("Ada hands in")
   trade(tab, [6, 5])
   expect shown(tab, ".totals")
     == ["The case has 82 black left. Rounding has added 125 to the table."]
