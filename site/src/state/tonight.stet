@@ -5,7 +5,8 @@ import ../rules/game { Game }
 import ../rules/plan { PlannedLevel }
 import ../rules/timetable { Evening }
 
-data Tonight is Json { game: Game? = none }
+// A rehearsal is an ordinary game whose time can be wound forward, so it keeps all the same rules.
+data Tonight is Json { game: Game? = none, is_rehearsal: Bool = false, seconds_skipped: Int = 0 }
 
 live saved = storage.slot("tonight", Tonight {})
 
@@ -13,7 +14,8 @@ live saved = storage.slot("tonight", Tonight {})
 var this_second = Clock.now().round_down(1s)
 
 pub live game = @saved.value.game
-pub live now = @this_second
+pub live is_rehearsal = @saved.value.is_rehearsal
+pub live now = @this_second + 1s * @saved.value.seconds_skipped
 pub live coming: List<PlannedLevel> = @game?.coming_levels(@now) else []
 
 task tick {
@@ -42,13 +44,21 @@ pub fn change(make_change: pure fn(edit Game, Moment)) {
 }
 
 // Starts a game with the stacks that the host was shown, since she has already counted them out.
-pub fn start(preview: Game) {
+pub fn start(preview: Game, is_rehearsal: Bool = false) {
   catch_up()
   started = Game(preview.bank, preview.roster.names, Evening { ..preview.evening, start: @now })
-  @saved.set(Tonight { game: started })
+  @saved.set(Tonight { game: started, is_rehearsal })
 }
 
 pub fn end() { @saved.set(Tonight {}) }
+
+// Winds a rehearsal on to the end of the running level or break.
+pub fn skip_ahead() {
+  change((it, moment) => it.resume(moment))
+  left = @game?.timer.time_left(@now) else return
+  @saved.change(it => if it.is_rehearsal { it.seconds_skipped += left.seconds() })
+  catch_up()
+}
 
 pub fn toggle_pause() {
   change((it, moment) => if it.timer.is_paused() { it.resume(moment) } else { it.pause(moment) })

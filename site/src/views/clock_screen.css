@@ -1,3 +1,6 @@
+.rehearsal { padding: 0.5rem 0.5rem 0.5rem 1rem; border: 1px dashed var(--primary); border-radius: 1rem; }
+.rehearsal p { flex: 1 1 12rem; }
+
 .stage {
   display: grid;
   grid-template-columns: minmax(0, 1fr);

@@ -15,6 +15,7 @@ pub view ClockScreen(game: Game) {
 
   <title>"{countdown(game.timer.time_left(tonight.now))} · {stage}"</title>
   <main class="panels">
+    if tonight.is_rehearsal { <RehearsalBar game={game}/> }
     <div class="stage">
       <div class="clock"><Dial game={game}/><Controls game={game}/></div>
       if game.phase is :exchanging(exchange) {
@@ -33,6 +34,17 @@ pub view ClockScreen(game: Game) {
       </Outlook>
     </div>
   </main>
+}
+
+view RehearsalBar(game: Game) {
+  <div class="row rehearsal">
+    <p>
+      "This is a rehearsal, and it's {locale.moment_time(tonight.now)}. Skip ahead, knock someone out, and watch the plan bend."
+    </p>
+    <button class="primary" disabled={game.phase is :exchanging(_)} on.click={tonight.skip_ahead()}>
+      <Icon name={icons.fast_forward}/>"Skip ahead"
+    </button>
+  </div>
 }
 
 view MoveFinish(game: Game, shift: Duration, label: Str) {

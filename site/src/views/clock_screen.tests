@@ -81,3 +81,19 @@ test "a saved game that breaks a rule isn't loaded" {
   tab.reload()
   expect tab.is_visible("Start the clock")
 }
+
+test "a rehearsal can skip ahead, and the real game that follows it can't" {
+  tab = open_tab("/")
+  tab.click("Rehearse it first")
+  tab.click("Pause")
+  tab.click("Skip ahead")
+  expect clock_face(tab) == "Level 2 | 20:00 | 50 / 100 | Next: 75 / 150"
+  for _ in 0..6 { tab.click("Skip ahead") }
+  expect tab.is_visible("Retire the green 25s") and tab.is_disabled("Skip ahead")
+  expect shown(tab, ".rehearsal p")[0].contains("it's 11:10 AM")
+
+  tab.click("End rehearsal")
+  expect tab.is_visible("Give each player 5,000") and shown(tab, ".axes text").has("9:00 AM")
+  tab.click("Start the clock")
+  expect tab.is_visible("Level 1") and not tab.is_visible("Skip ahead")
+}

@@ -67,6 +67,9 @@ view StartingStack(game: Game) {
       <button class="primary large" on.click={tonight.start(game)}>
         <Icon name={icons.play}/>"Start the clock"
       </button>
+      <button class="large" on.click={tonight.start(game, is_rehearsal: true)}>
+        <Icon name={icons.fast_forward}/>"Rehearse it first"
+      </button>
     </div>
   </section>
 }

@@ -6,6 +6,8 @@ pub view TopBar() {
     <p class="wordmark"><img src="/icon.svg" alt="" width="28" height="28"/>"Last Hand"</p>
     if tonight.game?.is_over() == true {
       <button class="primary" on.click={tonight.end()}>"New game"</button>
+    } else if tonight.is_rehearsal {
+      <button class="ghost" on.click={tonight.end()}>"End rehearsal"</button>
     } else if tonight.game is not none {
       <button class="ghost" on.click={await end_game()}>"End game"</button>
     }
