@@ -74,3 +74,5 @@ button.large {
   padding-inline: 1.5rem;
   font-size: 1.05rem;
 }
+
+dl.shortcuts { width: fit-content; margin: 1.5rem auto 0; color: var(--muted-foreground); }

@@ -14,6 +14,7 @@ live saved = storage.slot("tonight", Tonight {})
 var this_second = Clock.now().round_down(1s)
 
 pub live game = @saved.value.game
+pub live is_game_on = @game?.is_over() == false
 pub live is_rehearsal = @saved.value.is_rehearsal
 pub live now = @this_second + 1s * @saved.value.seconds_skipped
 pub live coming: List<PlannedLevel> = @game?.coming_levels(@now) else []

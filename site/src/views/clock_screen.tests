@@ -1,7 +1,8 @@
 import test_tabs { css, open_blank_tab, open_tab, wait }
-import ./host { clock_face, come_back_after, shown, start_game }
+import ../state/speaker { Speaker }
+import ./host { SilentSpeaker, clock_face, come_back_after, shown, start_game }
 
-with test_tabs
+with test_tabs, Speaker = SilentSpeaker {}
 
 test "a level counts down, and gives way to the one that it announced" {
   tab = start_game()

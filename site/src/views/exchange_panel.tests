@@ -1,7 +1,8 @@
 import test_tabs { BrowserTab, css }
-import ./host { clock_face, come_back_after, shown, start_game }
+import ../state/speaker { Speaker }
+import ./host { SilentSpeaker, clock_face, come_back_after, shown, start_game }
 
-with test_tabs
+with test_tabs, Speaker = SilentSpeaker {}
 
 // At the second break, 64 greens are on the table, and 86 blacks are in the case.
 fn reach_exchange() -> BrowserTab { come_back_after(start_game(), 130m) }

@@ -15,6 +15,7 @@ h3 { margin: 0; overflow-wrap: anywhere; font-size: 1.5rem; }
   place-content: center;
   gap: 0.5rem;
   min-height: 15rem;
+  overflow-wrap: anywhere;
   padding: 1rem;
   border-radius: 1rem;
   background: radial-gradient(ellipse, #165c42, #0f4632);

@@ -1,6 +1,14 @@
 // Steps that several page tests share. A test begins at 9:00 AM, so unless it changes the form, it
 // has eight players of 5,000 each until 1:00 PM, with levels of 20 minutes.
 import test_tabs { BrowserTab, css, open_tab, wait }
+import ../state/speaker { Chime, Speaker }
+
+pub data SilentSpeaker {}
+
+pub SilentSpeaker is Speaker {
+  fn wake(self) {}
+  fn play(self, _chime: Chime) {}
+}
 
 pub fn start_game() -> BrowserTab {
   tab = open_tab("/")

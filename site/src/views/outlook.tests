@@ -1,7 +1,8 @@
 import test_tabs { BrowserTab, css, open_tab }
-import ./host { clock_face, come_back_after, shown, start_game }
+import ../state/speaker { Speaker }
+import ./host { SilentSpeaker, clock_face, come_back_after, shown, start_game }
 
-with test_tabs
+with test_tabs, Speaker = SilentSpeaker {}
 
 fn schedule(tab: BrowserTab) -> List<Text> {
   var lines = List<Text>()

@@ -1,7 +1,8 @@
 import test_tabs { BrowserTab }
-import ./host { clock_face, come_back_after, shown, start_game }
+import ../state/speaker { Speaker }
+import ./host { SilentSpeaker, clock_face, come_back_after, shown, start_game }
 
-with test_tabs
+with test_tabs, Speaker = SilentSpeaker {}
 
 fn knock_out(tab: BrowserTab, names: [Str]) {
   for name in names { tab.click("Knock out {name}") }

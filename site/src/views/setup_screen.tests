@@ -1,6 +1,8 @@
 import test_tabs { BrowserTab, css, open_tab, role }
+import ../state/speaker { Speaker }
+import ./host { SilentSpeaker }
 
-with test_tabs
+with test_tabs, Speaker = SilentSpeaker {}
 
 fn stack(tab: BrowserTab) -> List<Text> { tab.texts(css(".pile-count")) }
 

@@ -1,9 +1,13 @@
+// The bar along the top of every screen.
+import icons { Icon }
 import widgets/dialog
+import ../state/device
 import ../state/tonight
 
 pub view TopBar() {
   <header class="top-bar">
     <p class="wordmark"><img src="/icon.svg" alt="" width="28" height="28"/>"Last Hand"</p>
+    if tonight.is_game_on { <DeviceButtons/> }
     if tonight.game?.is_over() == true {
       <button class="primary" on.click={tonight.end()}>"New game"</button>
     } else if tonight.is_rehearsal {
@@ -12,6 +16,23 @@ pub view TopBar() {
       <button class="ghost" on.click={await end_game()}>"End game"</button>
     }
   </header>
+}
+
+view DeviceButtons() {
+  <button
+    class="ghost icon"
+    aria-label={if device.has_sound { "Turn sound off" } else { "Turn sound on" }}
+    on.click={device.toggle_sound()}
+  >
+    <Icon name={if device.has_sound { icons.volume_2 } else { icons.volume_x }}/>
+  </button>
+  <button
+    class="ghost icon wide-only"
+    aria-label="Full screen"
+    on.click={device.toggle_full_screen()}
+  >
+    <Icon name={icons.maximize}/>
+  </button>
 }
 
 fn end_game() {

@@ -1,0 +1,48 @@
+import test_tabs { css, open_tab, wait }
+import ./state/speaker { Speaker }
+import ./views/host { SilentSpeaker, come_back_after, start_game }
+
+with test_tabs, Speaker = SilentSpeaker {}
+
+test "there's one chime for a level, its last minute and a break, unless the sound is off" {
+  first = start_game()
+  expect Speaker.play.calls.map(call => call.args.chime) == [:new_level]
+  tab = come_back_after(first, 58m + 50s)
+  heard = Speaker.play.calls.size
+  wait(80s)
+  tab.click("Turn sound off")
+  tab.click("End the break")
+  expect Speaker.play.calls[heard..].map(call => call.args.chime) == [:last_minute, :break_time]
+}
+
+test "the keys pause the clock and silence it, and the silence is remembered" {
+  tab = start_game()
+  tab.press("p")
+  expect tab.is_visible("Paused") and tab.is_visible("Turn sound off")
+  tab.press("s")
+  tab.reload()
+  expect tab.is_visible("Turn sound on")
+}
+
+test "on a phone, each screen fits, and the clock is in sight as it starts" {
+  set_time_limit(2m)
+  first = open_tab("/")
+  first.resize(360, 740)
+  first.type("Names, if you like", "Bartholomew_Featherstonehaugh_the_Younger_of_Cholmondeley")
+  expect not first.overflows_horizontally(css("html"))
+  first.click("Rehearse it first")
+  expect not first.overflows_horizontally(css("html")) and first.bounding_box(css(".dial")).y > 0.0
+
+  tab = come_back_after(first, 130m)
+  tab.resize(360, 740)
+  expect not tab.overflows_horizontally(css("html"))
+  tab.type("How many green", "64")
+  tab.press("enter")
+  expect not tab.overflows_horizontally(css("html"))
+}
+
+test "random clicking and typing breaks nothing, before a game or in an exchange" {
+  set_time_limit(3m)
+  tab = if each(false, true) { come_back_after(start_game(), 130m) } else { open_tab("/") }
+  tab.run_random_steps(80)
+}
