@@ -31,7 +31,7 @@
   font-variant-numeric: lining-nums tabular-nums;
 }
 
-.page :where(p) { margin-block: 0; }
+:where(p) { margin-block: 0; }
 
 .panel {
   display: grid;
@@ -75,4 +75,7 @@ button.large {
   font-size: 1.05rem;
 }
 
-dl.shortcuts { width: fit-content; margin: 1.5rem auto 0; color: var(--muted-foreground); }
+@media (width > 50rem) {
+  dl.shortcuts { display: flex; justify-content: center; gap: 2rem; margin-top: 1.25rem; }
+  dl.shortcuts > * { gap: 0.5rem; border: 0; color: var(--muted-foreground); }
+}

@@ -20,4 +20,4 @@ svg { width: 100%; height: auto; rotate: -90deg; filter: drop-shadow(-0.75rem 0 
 .face { z-index: 1; text-align: center; }
 .face .eyebrow { margin: 0; font-size: 4.4cqi; }
 .face h1.eyebrow { color: var(--primary); font-size: 5.5cqi; }
-[role="timer"] { font-size: 24cqi; font-weight: 700; letter-spacing: -0.02em; line-height: 1.2; }
+[role="timer"] { font-size: 22cqi; font-weight: 700; letter-spacing: -0.02em; line-height: 1.2; }

@@ -24,5 +24,5 @@ h3 { margin: 0; overflow-wrap: anywhere; font-size: 1.5rem; }
   text-align: center;
 }
 
-strong { color: var(--primary); }
+strong { display: inline-block; color: var(--primary); }
 .miscount { color: #ffcab5; }
