@@ -1,5 +1,6 @@
 import widgets/dialog
 import widgets/shortcuts { Command }
+import widgets/toasts
 import ./state/device
 import ./state/speaker { BrowserSpeaker, Speaker }
 import ./state/tonight
@@ -50,5 +51,6 @@ view Page() {
       none => <SetupScreen/>
     }
     <dialog.ConfirmDialog/>
+    <toasts.ToastList/>
   </div>
 }

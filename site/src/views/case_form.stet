@@ -1,10 +1,35 @@
 // The part of the form in which the host enters her chips.
 import icons { Icon }
+import widgets/toasts
 import ../rules/chips { Color }
 import ../rules/form { Row }
 import ../rules/presets { Preset }
 import ../state/setup
 import ./chip { Chip }
+
+fn use_preset(preset: Preset) {
+  if Preset.all.any(other => other.rows() == setup.form.rows) {
+    setup.change(it => it.rows = preset.rows())
+  } else {
+    replace_rows(preset.rows(), "Your case was replaced by the {preset.label}.")
+  }
+}
+
+fn remove(color: Color) {
+  replace_rows(
+    setup.form.rows.filter(row => row.color != color),
+    "The {color.name} chips were removed.",
+  )
+}
+
+// The host may have counted her chips by hand, so a stray click mustn't lose them.
+action replace_rows(rows: List<Row>, notice: Text) {
+  overlap if running
+
+  before = copy setup.form.rows
+  setup.change(it => it.rows = copy rows)
+  if await toasts.show_with_button(notice, "Undo") { setup.change(it => it.rows = copy before) }
+}
 
 pub view CaseForm() {
   <section class="panel" tabindex="-1">
@@ -12,10 +37,7 @@ pub view CaseForm() {
       <h2>"Your case"</h2>
       <div class="segmented" role="group" aria-label="Start from a common set">
         for preset in Preset.all {
-          <button
-            aria-pressed={setup.form.rows == preset.rows()}
-            on.click={setup.change(it => it.rows = preset.rows())}
-          >
+          <button aria-pressed={setup.form.rows == preset.rows()} on.click={use_preset(preset)}>
             {preset.label}
           </button>
         }
@@ -59,11 +81,7 @@ view CaseRow(position: Size, row: Row) {
       value={row.count}
       on.input={setup.change(it => it.rows[position].count = copy value)}
     />
-    <button
-      class="ghost icon"
-      aria-label="Remove {row.color.name}"
-      on.click={setup.change(it => it.rows.retain(other => other.color != row.color))}
-    >
+    <button class="ghost icon" aria-label="Remove {row.color.name}" on.click={remove(row.color)}>
       <Icon name={icons.x}/>
     </button>
   </div>

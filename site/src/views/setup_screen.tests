@@ -65,3 +65,12 @@ test "a case that's too small, or empty, isn't dealt" {
   for color in ["white", "red", "blue"] { tab.click("Remove {color}") }
   expect tab.is_visible("Enter the chips that are in your case.")
 }
+
+test "a stray click that loses a counted case can be undone" {
+  tab = open_tab("/")
+  tab.type("Count of green", "143")
+  tab.click(each("200 set", "Remove green"))
+  expect not tab.is_visible("Count of green")
+  tab.click("Undo")
+  expect tab.value("Count of green") == "143"
+}
