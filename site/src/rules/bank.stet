@@ -57,6 +57,11 @@ pub fn Bank.can_retire(self, colors: Size) -> Bool {
   0 < colors < @stocks.size and @most_needed(colors) <= @stocks[colors].in_case()
 }
 
+// Whether there's a small color to retire, but no way to pay for it.
+pub fn Bank.is_too_bare_to_exchange(self) -> Bool {
+  @stocks.size > 1 and every colors in 1..@stocks.size { not @can_retire(colors) }
+}
+
 // Returns the bank once the smallest colors have been bought with `handed_out` chips of the next.
 pub fn Bank.after_retiring(self, colors: Size, handed_out: Int) -> Bank {
   proved require colors < @stocks.size and 0 <= handed_out <= @stocks[colors].in_case()

@@ -10,6 +10,7 @@ import ./case_form { CaseForm }
 import ./chip { Piles }
 import ./evening_form { EveningForm }
 import ./outlook { Outlook }
+import ./words { chips_name }
 
 type Preview = ready(Game) | blocked(advice: Text)
 
@@ -63,6 +64,11 @@ view StartingStack(game: Game) {
       <p class="muted">"{deal.opening_depth(game.bank)} big blinds"</p>
     </header>
     <div class="felt"><Piles piles={stack} label="Starting stack"/></div>
+    if game.bank.is_too_bare_to_exchange() {
+      <p class="bare muted">
+        "That leaves too few chips in the case for an exchange, so the {chips_name(game.bank.stocks[0])} will stay in play all evening."
+      </p>
+    }
     <div class="row start">
       <button class="primary large" on.click={tonight.start(game)}>
         <Icon name={icons.play}/>"Start the clock"

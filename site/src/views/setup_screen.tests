@@ -74,3 +74,13 @@ test "a stray click that loses a counted case can be undone" {
   tab.click("Undo")
   expect tab.value("Count of green") == "143"
 }
+
+test "the host is told if her case can't pay for any exchange" {
+  tab = open_tab("/")
+  tab.click("200 set")
+  expect tab.count(css(".bare")) == 0 and tab.has_text(css(".schedule"), "Retire")
+  tab.type("Count of red", "8")
+  tab.type("Count of blue", "8")
+  expect tab.has_text(css(".bare"), "the white 1s will stay in play all evening.")
+  expect not tab.has_text(css(".schedule"), "Retire")
+}
