@@ -1,0 +1,123 @@
+// Plays whole evenings with a host who does things at random, and counts the chips independently.
+import json
+import ./bank { PlayerCount }
+import ./chips { Count, Piles }
+import ./deal
+import ./game { Game }
+import ./samples { case_of, evening_of, minute }
+
+type Step =
+  | wait(u8)
+  | pause
+  | resume
+  | knock_out(u8)
+  | bring_back(u8)
+  | sooner
+  | later
+  | end_break
+  | trade(u8)
+  | recount(u8)
+  | trade_all(u8)
+  | skip_exchange
+
+type Values = tournament | dimes | awkward
+
+fn case_for(values: Values, plenty: u8) -> Piles {
+  chosen = match values {
+    :tournament => [25, 100, 500, 1000]
+    :dimes => [1, 5, 10, 25]
+    :awkward => [3, 7, 20, 90]
+  }
+
+  case_of(chosen.map(value => (value, 120 + Int(plenty))))
+}
+
+// `in_case` has how many chips of each value are really in the case.
+type Room { game: Game, now: Moment, in_case: Map<Int, Int> }
+
+fn Room.take_step(edit self, step: Step) {
+  match step {
+    :wait(minutes) => @now += 1m * Int(minutes)
+    :pause => @game.pause(@now)
+    :resume => @game.resume(@now)
+    :knock_out(seat) => @game.knock_out(@seat(seat), @now)
+    :bring_back(seat) => @game.bring_back(@seat(seat))
+    :sooner => @game.move_finish(-15m, @now)
+    :later => @game.move_finish(15m, @now)
+    :end_break => @game.end_break(@now)
+    :trade(count) => @trade(count)
+    :recount(seat) => @recount(@seat(seat))
+    :skip_exchange => @game.skip_exchange(@now)
+    :trade_all(count) => {
+      for _ in 0..@game.bank.players { @trade(count) }
+      @game.finish_exchange(@now)
+      expect @game.phase is not :exchanging(_)
+    }
+  }
+
+  @game.advance(@now)
+}
+
+fn Room.seat(self, number: u8) -> Size { Int(number) % @game.bank.players }
+
+// The next player hands in this many of each retiring color, or all that are left.
+fn Room.trade(edit self, count: u8) {
+  :exchanging(exchange) = copy @game.phase else return
+  seat = @game.waiting_seats().first() else return
+  counts = exchange.uncollected.map(pile => Count(min(pile.count, Int(count))))
+  @game.serve(seat, counts)
+
+  value = exchange.new_chip().value
+  var owed = 0
+  for i, pile in exchange.uncollected { owed += pile.value * counts[i] }
+  while owed > 0 {
+    owed -= value
+    @in_case.get_or_insert(value, 0) -= 1
+  }
+}
+
+fn Room.recount(edit self, seat: Size) {
+  if @game.phase is :exchanging(exchange) and exchange.swaps[seat] is some(swap) {
+    @in_case.get_or_insert(swap.received.value, 0) += swap.received.count
+  }
+
+  @game.take_back(seat)
+}
+
+fn Room.check(self) {
+  expect @in_case.all((_, count) => count >= 0)
+  if @game.phase is not :exchanging(_) {
+    expect @game.bank.stocks.all(stock => @in_case.get(stock.value) == stock.in_case())
+  }
+
+  // However late it gets, no level is a shock.
+  levels = @game.all_levels(@now)
+  for i in 1..levels.size {
+    expect levels[i].small_blind <= 3 * levels[i - 1].small_blind
+    expect levels[i].starts_at >= levels[i - 1].starts_at + @game.evening.level_length()
+  }
+
+  expect json.try_decode<Game>(json.encode(@game)) == @game
+}
+
+test "the case adds up, no level is cut short or a shock, and the game can be saved" (
+  values: Values,
+  plenty: u8,
+  players: PlayerCount,
+  length: u8,
+  steps: List<Step>,
+) {
+  (case, minutes) = (case_for(values, plenty), 30 + 2 * Int(length))
+  bank = deal.deal(case, players, 1m * minutes) else panic("the case is large enough")
+  var in_case = Map.of(case, pile => (Int(pile.value), Int(pile.count)))
+  for pile in deal.starting_stack(bank) {
+    in_case.get_or_insert(pile.value, 0) -= pile.count * players
+  }
+
+  game = Game(bank, List.filled(players, Text()), evening_of(minutes))
+  var room = Room { game, now: minute(0), in_case }
+  for step in steps {
+    room.take_step(step)
+    room.check()
+  }
+}
