@@ -9,7 +9,11 @@ pub type Swap { pub readonly handed_in: Piles, pub readonly received: Pile }
   // Nobody loses by rounding, so it can't knock anyone out, and nobody gains a whole chip.
   claim 0 <= @received.value * @received.count - exact_worth(@handed_in) < @received.value
 
-pub fn Swap.rounding(self) -> Int { @received.worth() - worth(@handed_in) }
+pub fn Swap.rounding(self) -> Int {
+  claim exact_worth(@handed_in) + result == @received.value * @received.count
+
+  @received.worth() - worth(@handed_in)
+}
 
 pub type Exchange {
   pub readonly bank: Bank,          // This is the bank as it was when the exchange began.
@@ -99,6 +103,7 @@ pub fn Exchange.serve(edit self, seat: Size, counts: [Count]) -> ignorable Bool 
   require seat < @swaps.size
   claim result == (old @swaps[seat] is none and are_on_table(counts, old @uncollected))
   claim if result { @swaps[seat] == (old self).quote(counts) } else { identical(self, old self) }
+  claim every other in 0..@swaps.size { other == seat or @swaps[other] == old @swaps[other] }
 
   if @swaps[seat] is not none { return false }
   swap = @quote(counts) else return false
@@ -124,6 +129,7 @@ proof fn rounding_is_bounded(swaps: [Swap?], value: chips.Value) {
 pub fn Exchange.take_back(edit self, seat: Size) {
   require seat < @swaps.size
   claim @swaps[seat] is none
+  claim every other in 0..@swaps.size { other == seat or @swaps[other] == old @swaps[other] }
 
   swap = @swaps[seat] else return
   @uncollected = combined(@uncollected, swap.handed_in, sign: 1)
@@ -150,7 +156,8 @@ fn combined(piles: Piles, others: Piles, sign: Int = 1) -> Piles {
 // play.
 pub fn Exchange.finish(self) -> Bank {
   claim result.smallest_chip() == @new_chip().value
-  claim result.stocks[0].in_case() == @new_chip().in_case() - @handed_out()
+  claim result.stocks[0].in_case()
+    == @bank.stocks[@uncollected.size].in_case() - @swaps.sum(chips_received)
 
   @bank.after_retiring(@uncollected.size, @handed_out())
 }

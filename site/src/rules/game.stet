@@ -46,6 +46,10 @@ pub type Game {
   claim every pub method except [advance, pause, resume] {
     if old @phase is :playing { @phase is :playing and @timer == old @timer }
   }
+  // Chips leave the case, or go out of play, only as a finished exchange says.
+  claim every method {
+    @bank == old @bank or (old @phase is :exchanging(exchange) and @bank == exchange.finish())
+  }
 
 pub Game is Json
 
