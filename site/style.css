@@ -3,8 +3,7 @@
 @palette { color: #e8c170 }
 
 /* The page is a card table, so it's green felt whatever the device's theme is. */
-:root {
-  color-scheme: dark;
+.dark {
   --background: #0b2c21;
   --foreground: #f6f0df;
   --card: #0b2c21;
@@ -14,7 +13,7 @@
   --accent: #225a45;
   --muted-foreground: #b7d0c2;
   --border: #25533f;
-  --input: #62907a;
+  --input: #80ad97;
   --primary: #e8c170;
   --primary-text: #e8c170;
   --primary-foreground: #221a05;

@@ -38,7 +38,13 @@ view Page() {
     Window.scroll_to("top")
   }
 
-  <div id="top" class="page dark" on.click={Speaker.wake()} on.keydown={hear_key(event)}>
+  <div
+    id="top"
+    class="page"
+    role="presentation"
+    on.click={Speaker.wake()}
+    on.keydown={hear_key(event)}
+  >
     <TopBar/>
     match tonight.game {
       some(game) if game.roster.winner() is some(winner) => {
