@@ -33,6 +33,8 @@ test "the clock runs while the page is closed, and a break can be ended early" {
   expect clock_face(tab) == "Level 3 | 1:00 | 75 / 150 | Next: a break, then 100 / 200"
   wait(2m)
   expect clock_face(tab) == "Break | 9:00 | 100 / 200"
+  expect tab.is_visible("of 10 min")
+    and tab.attribute(css(".ring"), "stroke-dasharray") == "540 600"
   tab.click("End the break")
   expect clock_face(tab) == "Level 4 | 20:00 | 100 / 200 | Next: 150 / 300"
 }

@@ -50,6 +50,9 @@ test "moving the finish replans the coming levels, and leaves the running one" {
   expect shown(tab, ".figures dd").has("11:00 AM")
   expect clock_face(tab) == "Level 2 | 15:00 | 50 / 100 | Next: 100 / 200"
   expect schedule(tab).last() == "10:50 AM, 6, 800 / 1,600"
+  expect shown(tab, ".drift") == [
+    "Steeper. The blinds now reach 800 / 1,600 by 11:00 AM, where the opening plan had 200 / 400.",
+  ]
 }
 
 test "the page says when the plan has steepened or eased, and by how much" {

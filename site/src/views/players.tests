@@ -1,4 +1,4 @@
-import test_tabs { BrowserTab }
+import test_tabs { BrowserTab, open_tab }
 import ../state/speaker { Speaker }
 import ./host { SilentSpeaker, clock_face, come_back_after, shown, start_game }
 
@@ -49,4 +49,15 @@ test "the results name the winner, the order and how near the finish it was" {
   expect tab.is_visible("Flo wins")
   tab.click("New game")
   expect tab.is_visible("Start the clock")
+}
+
+test "a game can end on time, or late" {
+  (length, ending) = each((30m, "9:30 AM, right on time"), (41m, "9:41 AM, 11 minutes late"))
+  first = open_tab("/")
+  first.type("Players", "2")
+  first.type("Home by", "09:30")
+  first.click("Start the clock")
+  tab = come_back_after(first, length)
+  tab.click("Knock out Seat 1")
+  expect shown(tab, "h1, .ending") == ["Seat 2 wins", "The last hand was at {ending}."]
 }
