@@ -42,9 +42,11 @@ pub type Game {
     (old @levels).is_prefix_of(@levels) and @evening.level_minutes == old @evening.level_minutes
   }
   // Only the passing of time ends a level, and only a pause moves its end.
-  claim every pub method except [advance] { @levels == old @levels }
+  claim every pub method except [advance] {
+    @levels == old @levels and (@phase is :playing) == (old @phase is :playing)
+  }
   claim every pub method except [advance, pause, resume] {
-    if old @phase is :playing { @phase is :playing and @timer == old @timer }
+    if old @phase is :playing { @timer == old @timer }
   }
   // Chips leave the case, or go out of play, only as a finished exchange says.
   claim every method {
