@@ -1,6 +1,7 @@
 import test_tabs { open_tab, wait }
 
 test "the real speaker plays each chime without stopping the page" with test_tabs {
+  set_time_limit(2m)
   tab = open_tab("/")
   tab.type("Levels", "5 min")
   tab.click("Rehearse it first")

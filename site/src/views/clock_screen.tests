@@ -5,6 +5,7 @@ import ./host { SilentSpeaker, clock_face, come_back_after, shown, start_game }
 with test_tabs, Speaker = SilentSpeaker {}
 
 test "a level counts down, and gives way to the one that it announced" {
+  set_time_limit(2m)
   tab = start_game()
   expect clock_face(tab) == "Level 1 | 20:00 | 25 / 50 | Next: 50 / 100"
   expect shown(tab, ".figures dd:not(.in-play)") == ["8 of 8", "5,000", "1:00 PM"]

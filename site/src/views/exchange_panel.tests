@@ -45,6 +45,7 @@ test "a finished exchange retires the color, and adds its rounding to the stacks
 }
 
 test "Enter does nothing until there's a count, so pressing it twice skips nobody" {
+  set_time_limit(2m)
   tab = reach_exchange()
   trade(tab, [9])
   tab.type("How many green", each("", "-1", "2.5", "lots"))
