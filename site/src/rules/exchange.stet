@@ -33,6 +33,9 @@ spec fn worth_handed_in(swap: Swap?) -> Int {
 }
 
 fn chips_received(swap: Swap?) -> Int {
+  // Claims count by this function too, so they wouldn't notice a slip in it.
+  claim result == (swap?.received.count else 0)
+
   if swap is some(made) { made.received.count } else { 0 }
 }
 
@@ -64,6 +67,18 @@ pub fn Exchange.new_chip(self) -> Stock { @bank.stocks[@uncollected.size] }
 pub fn Exchange.forecast(self) -> Bank { @bank.forecast(@uncollected.size) }
 
 pub fn Exchange.handed_out(self) -> Int { @swaps.sum(chips_received) }
+
+// How many chips of this value the swaps have given to players.
+pub spec fn Exchange.chips_given(self, value: Int) -> Int {
+  if value == @bank.stocks[@uncollected.size].value { @swaps.sum(chips_received) } else { 0 }
+}
+
+// Whether this is the same exchange as another, apart from one player's swap.
+pub spec fn Exchange.differs_only_at(self, seat: Size, other: Exchange) -> Bool {
+  @bank == other.bank
+    and @uncollected.size == other.uncollected.size
+    and every i in 0..@swaps.size { i == seat or @swaps[i] == other.swaps[i] }
+}
 
 pub fn Exchange.left_in_case(self) -> Int { @new_chip().in_case() - @handed_out() }
 

@@ -1,6 +1,6 @@
 // A tournament that's under way. Whatever the page does to one goes through these methods.
 import json { Json }
-import ./bank { Bank }
+import ./bank { Bank, Stock }
 import ./chips { Count, Value }
 import ./exchange { Exchange }
 import ./plan { PlannedLevel, Standing }
@@ -52,13 +52,41 @@ pub type Game {
   claim every method {
     @bank == old @bank or (old @phase is :exchanging(exchange) and @bank == exchange.finish())
   }
+  // Once someone has traded, an exchange can't be dropped or begun again, but only finished.
+  claim every pub method except [serve, take_back] {
+    if old @phase is :exchanging(exchange) and any swap in exchange.swaps { swap is not none } {
+      @phase == old @phase or (@phase is :resting and @bank == exchange.finish())
+    }
+  }
+  // A chip that has left the case is never counted as being there, unless its swap is taken back.
+  claim every pub method except [serve, take_back] { keeps_count(old self, self) }
 
 pub Game is Json
 
 fn can_pay(bank: Bank, amount: Int) -> Bool { amount > 0 and amount % bank.smallest_chip() == 0 }
 
+// What the case really has of a color. The bank hears of an exchange's swaps only at its end.
+spec fn Game.in_case(self, stock: Stock) -> Int {
+  handed_out = if @phase is :exchanging(exchange) { exchange.chips_given(stock.value) } else { 0 }
+  stock.owned - stock.on_table - handed_out
+}
+
+// Each color that's still in play was in play before, and the case has as many of it as it had.
+spec fn keeps_count(before: Game, after: Game) -> Bool {
+  retired = before.bank.stocks.size - after.bank.stocks.size
+  retired >= 0 and every i in 0..after.bank.stocks.size {
+    (was, stock) = (before.bank.stocks[retired + i], after.bank.stocks[i])
+    stock.pile(stock.owned) == was.pile(was.owned) and after.in_case(stock) == before.in_case(was)
+  }
+}
+
+pub proof fn the_case_is_never_overdrawn(game: Game) {
+  claim every stock in game.bank.stocks { game.in_case(stock) >= 0 }
+}
+
 pub fn Game.new(bank: Bank, names: [Text], evening: Evening) -> Game {
   require names.size == bank.players
+  claim result.bank == bank and result.evening == evening and result.phase is :playing
 
   var game = Game {
     bank,
@@ -163,10 +191,28 @@ pub fn Game.end_break(edit self, now: Moment) {
 }
 
 pub fn Game.serve(edit self, seat: Size, counts: [Count]) {
+  // The player gets the swap that was quoted, unless they've had their turn.
+  claim if old @phase is :exchanging(before) {
+    @phase is :exchanging(after)
+      and after.differs_only_at(seat, before)
+      and after.swaps[seat]
+        == if before.swaps[seat] is none { before.quote(counts) } else { before.swaps[seat] }
+  } else {
+    identical(self, old self)
+  }
+
   if edit @phase is :exchanging(exchange) { exchange.serve(seat, counts) }
 }
 
 pub fn Game.take_back(edit self, seat: Size) {
+  claim if old @phase is :exchanging(before) {
+    @phase is :exchanging(after)
+      and after.differs_only_at(seat, before)
+      and after.swaps[seat] is none
+  } else {
+    identical(self, old self)
+  }
+
   if edit @phase is :exchanging(exchange) { exchange.take_back(seat) }
 }
 
@@ -179,6 +225,9 @@ pub fn Game.waiting_seats(self) -> List<Size> {
 pub fn Game.finish_exchange(edit self, now: Moment) {
   // Nobody is left holding chips that have lost their value before they could trade them.
   claim if not (old self).waiting_seats().is_empty() { identical(self, old self) }
+  claim if old @phase is :exchanging(exchange) and (old self).waiting_seats().is_empty() {
+    @phase is :resting and @bank == exchange.finish()
+  }
 
   if @waiting_seats().is_empty() and @phase is :exchanging(exchange) {
     bank = exchange.finish()
