@@ -39,6 +39,19 @@ pub fn Bank.on_table(self) -> List<Pile> { @stocks.map(stock => stock.pile(stock
 
 pub fn Bank.worth(self) -> Int { chips.worth(@on_table()) }
 
+// Whether the smallest chip could make change for each of the others, if this many colors were
+// retired. Tens can't make change for a 25, so those two are never the smallest in play.
+pub fn Bank.makes_change(self, retired: Size = 0) -> Bool {
+  require retired < @stocks.size
+
+  @stocks[retired..].all(stock => stock.value % @stocks[retired].value == 0)
+}
+
+// This is the rule that `makes_change` checks, as claims state it.
+pub spec fn can_break_any_chip(bank: Bank) -> Bool {
+  every stock in bank.stocks { stock.value % bank.stocks[0].value == 0 }
+}
+
 // The most chips of one value that it can take to buy up some smaller ones, however those are
 // spread among the players, if each player's share is rounded up.
 pub fn most_chips_to_buy(worth: Int, value: Value, players: PlayerCount) -> Int {

@@ -23,10 +23,22 @@ test "a small color that won't go round stays in the case" {
   expect deal(case, 8, 4h)?.smallest_chip() == 25
 }
 
+test "tens and 25s are dealt together only with a chip that makes change for both" {
+  expect stack_for(case_of([(10, 100), (25, 100), (50, 50), (100, 50)]), 8, 4h)
+    == [(10, 5), (50, 3), (100, 6)]
+  expect stack_for(case_of([(5, 20), (10, 100), (25, 100)]), 2, 1h) == [(5, 10), (10, 10), (25, 10)]
+  expect stack_for(case_of([(10, 100), (25, 100)]), 4, 4h) == [(10, 25)]
+  expect stack_for(case_of([(10, 100), (25, 100)]), 8, 4h) is none
+}
+
 test "one color will do, if there's enough of it" {
   expect stack_for(case_of([(1, 200)]), 4, 2h) == [(1, 50)]
   expect stack_for(case_of([(1, 79)]), 4, 2h) is none
   expect stack_for(case_of([]), 4, 2h) is none
+}
+
+test "a stack that's deep enough is chosen over a nicer one that isn't" {
+  expect stack_for(case_of([(25, 144), (50, 8)]), 8, 1h) == [(25, 18), (50, 1)]
 }
 
 test "any case with twenty chips of a color for each player can be dealt" (
@@ -35,4 +47,23 @@ test "any case with twenty chips of a color for each player can be dealt" (
 ) {
   case = Map.of(piles, pile => (pile.value, pile)).values()
   if case.any(pile => pile.count >= 20 * players) { expect deal(case, players, 2h) is not none }
+}
+
+// Whether some color, with all those that it can make change for, gives everyone ten big blinds.
+fn has_a_stack(case: Piles, players: Int) -> Bool {
+  case.any(smallest => {
+    usable = case.filter(pile => pile.value % smallest.value == 0)
+    smallest.count >= 4 * players
+      and usable.sum(pile => pile.count / players * pile.value) >= 20 * smallest.value
+  })
+}
+
+test "a case of common values is refused only if it holds no playable stack" (
+  counts: [u8; 7],
+  players: PlayerCount,
+  hours: u8,
+) {
+  values = [2, 5, 10, 20, 25, 50, 100]
+  case = case_of(List.filled_by(7, i => (values[i], Int(counts[i]))))
+  expect (deal(case, players, 1h * (1 + Int(hours) % 12)) is not none) == has_a_stack(case, players)
 }

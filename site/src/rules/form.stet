@@ -61,8 +61,19 @@ fn Form.planned_length(self) -> Duration { (@finish - @planned_at + 15m).round_d
 pub fn Form.bank(self) -> Bank fails Problem {
   (case, players) = (@case(), @player_count())
   deal.deal(case, players, @planned_length()) else fail Problem {
-    advice: "There aren't enough small chips for {players} players. Add some, or bring the values closer together.",
+    advice: "There aren't enough small chips for {players} players. Add some, or {better_values(case)}.",
   }
+}
+
+// How a case that's too small might be made to go round by changing what its colors are worth.
+fn better_values(case: Piles) -> Text {
+  present = case.filter(pile => pile.count > 0)
+  if present.min_by(pile => pile.value) is some(smallest)
+      and present.first_where(pile => pile.value % smallest.value != 0) is some(odd) {
+    return "give the {odd.color.name} chips a value that {smallest.value.with_commas()}s can make change for"
+  }
+
+  "bring the values closer together"
 }
 
 fn Form.case(self) -> Piles fails Problem {

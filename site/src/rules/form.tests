@@ -15,6 +15,26 @@ test "each preset deals for the usual sizes of table" {
   expect deal.opening_depth(form.bank()) >= 50
 }
 
+test "a case that won't go round is told which value is in the way, if one is" {
+  (red, remedy) = each(
+    ("25", "give the red chips a value that 10s can make change for"),
+    ("5000", "bring the values closer together"),
+  )
+
+  rows = [
+    Row { color: :white, value: "10", count: "100" },
+    Row { color: :red, value: red, count: "100" },
+  ]
+  advice = {
+    _ = Form { ..filled_in(), rows }.bank()
+    ""
+  } catch problem {
+    problem.advice
+  }
+
+  expect advice == "There aren't enough small chips for 8 players. Add some, or {remedy}."
+}
+
 test "a comma can group thousands, but isn't taken for a decimal mark" {
   expect [" 25 ", "1,000", "0,25", "2.5", ""].map(text => whole_number(text))
     == [25, 1000, none, none, none]

@@ -108,11 +108,8 @@ fn without_outgrown_chips(bank: Bank, wish: F64) -> Bank {
   claim every stock in result.stocks { has_chip(bank, stock.value) }
 
   for colors in reverse 1..bank.stocks.size {
-    value = bank.stocks[colors].value
-
-    // Tens can't make change for a 25, so those two are never left as the smallest colors.
-    makes_change = bank.stocks[colors..].all(stock => stock.value % value == 0)
-    if wish >= chips_in_a_blind * F64(value) and makes_change and bank.can_retire(colors) {
+    is_outgrown = wish >= chips_in_a_blind * F64(bank.stocks[colors].value)
+    if is_outgrown and bank.makes_change(retired: colors) and bank.can_retire(colors) {
       return bank.forecast(colors)
     }
   }

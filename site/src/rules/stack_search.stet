@@ -19,30 +19,36 @@ type Candidate {
   cost: F64 = 0.0,
 }
 
-// Returns how many of each color a player should get, for a stack of about `depth` big blinds. The
-// case has to be in order of value.
-pub fn best_counts(case: [Pile], players: PlayerCount, depth: Int) -> List<Count>? {
+// Returns how many of each color a player should get, for a stack of about `depth` big blinds, and
+// no fewer than `least_depth`. The case has to be in order of value.
+pub fn best_counts(case: [Pile], players: PlayerCount, depth: Int, least_depth: Int) -> List<Count>? {
   var finalists = List<Candidate>()
   for first, pile in case {
     if pile.count / players < fewest_small_chips { continue }
-    if best_from(case, first, players, depth) is some(best) { finalists.push(best) }
+    stacks = stacks_from(case, first, players, depth)
+    finalists.append(stacks.filter(stack => stack.worth >= least_depth * 2 * pile.value))
   }
 
   finalists.min_by(candidate => candidate.cost)?.counts
 }
 
 // Builds stacks a color at a time, leaving the colors before `first` in the case.
-fn best_from(case: [Pile], first: Size, players: PlayerCount, depth: Int) -> Candidate? {
+fn stacks_from(case: [Pile], first: Size, players: PlayerCount, depth: Int) -> List<Candidate> {
   goal = depth * 2 * case[first].value
   var candidates: List<Candidate> = [
     Candidate { counts: List.filled(first, 0), cost: 2.0 * F64(first) },
   ]
-  for pile in case[first..] { candidates = add_color(candidates, pile, players, goal) }
+  for pile in case[first..] {
+    // A color stays in the case if the smallest can't make change for it.
+    count = if pile.value % case[first].value == 0 { pile.count } else { 0 }
+    candidates = add_color(candidates, Pile { ..pile, count }, players, goal)
+  }
+
   for edit candidate in candidates {
     candidate.cost += 6.0 * misfit(F64(candidate.worth), F64(goal)) + awkwardness(candidate.worth)
   }
 
-  candidates.min_by(candidate => candidate.cost)
+  candidates
 }
 
 // Tries each count of the next color on each candidate, and keeps the nicest way to each worth.
