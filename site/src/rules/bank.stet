@@ -70,9 +70,14 @@ pub fn Bank.can_retire(self, colors: Size) -> Bool {
   0 < colors < @stocks.size and @most_needed(colors) <= @stocks[colors].in_case()
 }
 
+// An exchange is offered only if the case can pay for it, and the table could still make change.
+pub fn Bank.can_offer_exchange(self, colors: Size) -> Bool {
+  @can_retire(colors) and @makes_change(retired: colors)
+}
+
 // Whether there's a small color to retire, but no way to pay for it.
 pub fn Bank.is_too_bare_to_exchange(self) -> Bool {
-  @stocks.size > 1 and every colors in 1..@stocks.size { not @can_retire(colors) }
+  @stocks.size > 1 and every colors in 1..@stocks.size { not @can_offer_exchange(colors) }
 }
 
 // Returns the bank once the smallest colors have been bought with `handed_out` chips of the next.

@@ -25,3 +25,16 @@ test "retiring a color puts the chips that bought it on the table" {
   bank = sample_bank().after_retiring(1, 7)
   expect bank.on_table().map(pile => (pile.value, pile.count)) == [(100, 31), (500, 12)]
 }
+
+test "a case that could pay only for an exchange that leaves 10s and 25s is too bare for any" {
+  spare_quarters = each(0, 99)
+  stocks = [
+    Stock { color: :white, value: 5, owned: 24, on_table: 24 },
+    Stock { color: :red, value: 10, owned: 999, on_table: 24 },
+    Stock { color: :green, value: 25, owned: 24 + spare_quarters, on_table: 24 },
+  ]
+
+  bank = Bank.of(stocks, 3) else panic("those are in order")
+  expect bank.can_retire(1) and not bank.can_offer_exchange(1)
+  expect bank.is_too_bare_to_exchange() == (spare_quarters == 0)
+}

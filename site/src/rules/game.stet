@@ -1,6 +1,6 @@
 // A tournament that's under way. Whatever the page does to one goes through these methods.
 import json { Json }
-import ./bank { Bank, Stock }
+import ./bank { Bank, Stock, can_break_any_chip }
 import ./chips { Count, Value }
 import ./exchange { Exchange }
 import ./plan { PlannedLevel, Standing }
@@ -52,6 +52,11 @@ pub type Game {
   claim every method {
     @bank == old @bank or (old @phase is :exchanging(exchange) and @bank == exchange.finish())
   }
+  // The deal gives a smallest chip that can make change for the others, and no exchange undoes
+  // that.
+  claim every pub method {
+    if (old self).can_make_change() { @can_make_change() }
+  }
   // Once someone has traded, an exchange can't be dropped or begun again, but only finished.
   claim every pub method except [serve, take_back] {
     if old @phase is :exchanging(exchange) and any swap in exchange.swaps { swap is not none } {
@@ -64,6 +69,15 @@ pub type Game {
 pub Game is Json
 
 fn can_pay(bank: Bank, amount: Int) -> Bool { amount > 0 and amount % bank.smallest_chip() == 0 }
+
+// The chips that will be in play once any exchange that's under way is over.
+spec fn Game.lasting_bank(self) -> Bank {
+  if @phase is :exchanging(exchange) { exchange.finish() } else { @bank }
+}
+
+spec fn Game.can_make_change(self) -> Bool {
+  can_break_any_chip(@bank) and can_break_any_chip(@lasting_bank())
+}
 
 // What the case really has of a color. The bank hears of an exchange's swaps only at its end.
 spec fn Game.in_case(self, stock: Stock) -> Int {
@@ -166,6 +180,7 @@ fn Game.begin_next(edit self) -> Bool {
 
 fn break_for(bank: Bank, smallest_chip: Value) -> Phase {
   outgrown = bank.stocks.count(stock => stock.value < smallest_chip)
+  if not bank.can_offer_exchange(outgrown) { return :resting }
   if Exchange.begin(bank, outgrown) is some(exchange) { :exchanging(exchange) } else { :resting }
 }
 

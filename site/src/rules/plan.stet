@@ -109,9 +109,7 @@ fn without_outgrown_chips(bank: Bank, wish: F64) -> Bank {
 
   for colors in reverse 1..bank.stocks.size {
     is_outgrown = wish >= chips_in_a_blind * F64(bank.stocks[colors].value)
-    if is_outgrown and bank.makes_change(retired: colors) and bank.can_retire(colors) {
-      return bank.forecast(colors)
-    }
+    if is_outgrown and bank.can_offer_exchange(colors) { return bank.forecast(colors) }
   }
 
   bank
