@@ -125,6 +125,10 @@ pub fn Game.coming_levels(self, now: Moment) -> List<PlannedLevel> {
   claim if result.first() is some(next) { @small_blind() <= next.small_blind }
   claim every i in 1..result.size { result[i - 1].small_blind <= result[i].small_blind }
 
+  // Levels run out only when someone has won, or the running big blind is all the chips.
+  claim result.is_empty()
+    == (@is_over() or (@phase is :playing and 2 * @small_blind() >= @bank.worth()))
+
   if @is_over() { return [] }
   plan.coming_levels(Standing {
     bank: if @phase is :exchanging(exchange) { exchange.forecast() } else { @bank },
@@ -133,6 +137,7 @@ pub fn Game.coming_levels(self, now: Moment) -> List<PlannedLevel> {
     small_blind: @small_blind(),
     free_at: now + @timer.time_left(now),
     levels_since_break: @levels_since_break,
+    is_on_break: @phase is not :playing,
   })
 }
 

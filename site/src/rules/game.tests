@@ -48,6 +48,24 @@ test "an exchange that has begun can't be skipped, or finished early" {
   expect game.waiting_seats() == [1, 2, 3, 4, 5, 6, 7]
 }
 
+test "a break ends, even if so many chips went missing that the big blind covers the rest" {
+  // Eight players are deep in overtime when the host gives them two more hours.
+  var game = new_game(minutes: 120)
+  for now in 0..=145 {
+    game.advance(minute(now))
+    game.skip_exchange(minute(now))
+  }
+
+  game.move_finish(2h, minute(145))
+  game.advance(minute(150))
+  for seat in 0..8 { game.serve(seat, [0, 0]) }
+  game.finish_exchange(minute(150))
+  expect game.phase is :resting and game.small_blind() == 8000 and game.bank.worth() == 16_000
+
+  game.advance(minute(160))
+  expect game.phase is :playing and game.coming_levels(minute(160)).is_empty()
+}
+
 test "the finish can't be moved into the past, or beyond the longest evening" {
   expect new_game().can_move_finish(-15m, minute(224))
   expect not new_game().can_move_finish(-15m, minute(225))

@@ -21,6 +21,7 @@ pub data Standing {
   small_blind: Int,
   free_at: Moment,
   levels_since_break: Int,
+  is_on_break: Bool = false,
 }
 
 pub data PlannedLevel {
@@ -31,8 +32,10 @@ pub data PlannedLevel {
 }
 
 // The plan is empty once the big blind is all the chips on the table, since no more would matter.
+// But a break always has a level after it, or play would never go on.
 pub fn coming_levels(standing: Standing) -> List<PlannedLevel> {
-  claim result.is_empty() == (2 * standing.small_blind >= standing.bank.worth())
+  claim result.is_empty()
+    == (not standing.is_on_break and 2 * standing.small_blind >= standing.bank.worth())
   claim every level in result { is_payable(level, standing.bank) }
   claim if result.first() is some(first) {
     may_follow(standing.small_blind, standing.bank.smallest_chip(), first)
@@ -55,7 +58,8 @@ pub fn coming_levels(standing: Standing) -> List<PlannedLevel> {
     invariant bank.smallest_chip()
       == (levels.last()?.smallest_chip else standing.bank.smallest_chip())
 
-    if big_blind(blind) >= table_worth { break }
+    resumes_play = standing.is_on_break and levels.is_empty()
+    if big_blind(blind) >= table_worth and not resumes_play { break }
     wish = F64(blind)
       * growth(goal / F64(blind), slots.size - i, standing.evening.is_overtime(slot.starts_at))
     if slot.follows_break { bank = without_outgrown_chips(bank, wish) }
