@@ -121,9 +121,15 @@ pub fn Game.is_over(self) -> Bool { @roster.players_left() == 1 }
 
 // If the clock is paused, this supposes that it's about to go on.
 pub fn Game.coming_levels(self, now: Moment) -> List<PlannedLevel> {
-  claim every level in result { plan.is_payable(level, @bank) }
-  claim if result.first() is some(next) { @small_blind() <= next.small_blind }
-  claim every i in 1..result.size { result[i - 1].small_blind <= result[i].small_blind }
+  // A color that's being retired doesn't count as being in play.
+  spec lasting = @lasting_bank()
+  claim every level in result { plan.is_payable(level, lasting) }
+  claim plan.may_all_follow(@small_blind(), lasting.smallest_chip(), result)
+
+  // Nobody is told of a blind that they couldn't pay, even if the later exchanges are put off.
+  claim if can_break_any_chip(lasting) {
+    every level in result { level.small_blind % lasting.smallest_chip() == 0 }
+  }
 
   // Levels run out only when someone has won, or the running big blind is all the chips.
   claim result.is_empty()

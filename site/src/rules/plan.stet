@@ -37,13 +37,7 @@ pub fn coming_levels(standing: Standing) -> List<PlannedLevel> {
   claim result.is_empty()
     == (not standing.is_on_break and 2 * standing.small_blind >= standing.bank.worth())
   claim every level in result { is_payable(level, standing.bank) }
-  claim if result.first() is some(first) {
-    may_follow(standing.small_blind, standing.bank.smallest_chip(), first)
-  }
-
-  claim every i in 1..result.size {
-    may_follow(result[i - 1].small_blind, result[i - 1].smallest_chip, result[i])
-  }
+  claim may_all_follow(standing.small_blind, standing.bank.smallest_chip(), result)
 
   slots = standing.evening.slots(standing.free_at, standing.levels_since_break)
   expected =
@@ -81,8 +75,16 @@ spec fn has_chip(bank: Bank, value: Int) -> Bool {
   any stock in bank.stocks { stock.value == value }
 }
 
+// The first level may follow this blind and chip, and each of the others may follow the one before.
+pub spec fn may_all_follow(small_blind: Int, smallest_chip: Int, levels: [PlannedLevel]) -> Bool {
+  first = levels.first() else return true
+  may_follow(small_blind, smallest_chip, first) and every i in 1..levels.size {
+    may_follow(levels[i - 1].small_blind, levels[i - 1].smallest_chip, levels[i])
+  }
+}
+
 // Blinds never fall, chips leave only at a break, and none comes back.
-pub spec fn may_follow(small_blind: Int, smallest_chip: Int, next: PlannedLevel) -> Bool {
+spec fn may_follow(small_blind: Int, smallest_chip: Int, next: PlannedLevel) -> Bool {
   next.small_blind >= small_blind
     and if next.follows_break {
       next.smallest_chip >= smallest_chip
