@@ -14,7 +14,23 @@ const round_amounts: List<F64> = List.filled_by(13 * round_figures.size, i => {
 // nearer.
 const least_growth = 1.12
 
-pub fn big_blind(small_blind: Int) -> Int { 2 * small_blind }
+// All of a level's forced bets. This is for claims, whose numbers can't overflow.
+spec fn both_blinds(small_blind: Int) -> [Int] { [small_blind, 2 * small_blind] }
+
+pub fn big_blind(small_blind: Int) -> Int {
+  claim result == both_blinds(small_blind)[1]
+
+  2 * small_blind
+}
+
+pub spec fn can_pay_both(small_blind: Int, chip: Value) -> Bool {
+  every blind in both_blinds(small_blind) { blind > 0 and blind % chip == 0 }
+}
+
+// Compares two levels, which are given by their small blinds.
+pub spec fn neither_falls(from: Int, to: Int) -> Bool {
+  every i in 0..2 { both_blinds(from)[i] <= both_blinds(to)[i] }
+}
 
 // Returns the small blind that follows `previous`. The claims hold whatever is wished for, so the
 // planner's guesswork needs no proof.

@@ -1,6 +1,7 @@
 // A tournament that's under way. Whatever the page does to one goes through these methods.
 import json { Json }
 import ./bank { Bank, Stock, can_break_any_chip }
+import ./blinds { can_pay_both, neither_falls }
 import ./chips { Count, Value }
 import ./exchange { Exchange }
 import ./plan { PlannedLevel, Standing }
@@ -115,7 +116,12 @@ pub fn Game.new(bank: Bank, names: [Text], evening: Evening) -> Game {
   game
 }
 
-pub fn Game.small_blind(self) -> Int { @levels[@levels.size - 1].small_blind }
+pub fn Game.small_blind(self) -> Int {
+  claim @levels.last()?.small_blind == result
+  claim if @phase is :playing { can_pay_both(result, @bank.stocks[0].value) }
+
+  @levels[@levels.size - 1].small_blind
+}
 
 pub fn Game.is_over(self) -> Bool { @roster.players_left() == 1 }
 
@@ -128,7 +134,7 @@ pub fn Game.coming_levels(self, now: Moment) -> List<PlannedLevel> {
 
   // Nobody is told of a blind that they couldn't pay, even if the later exchanges are put off.
   claim if can_break_any_chip(lasting) {
-    every level in result { level.small_blind % lasting.smallest_chip() == 0 }
+    every level in result { can_pay_both(level.small_blind, lasting.smallest_chip()) }
   }
 
   // Levels run out only when someone has won, or the running big blind is all the chips.
@@ -149,6 +155,11 @@ pub fn Game.coming_levels(self, now: Moment) -> List<PlannedLevel> {
 
 // The levels that have begun, and then those that are planned.
 pub fn Game.all_levels(self, now: Moment) -> List<Level> {
+  claim @levels.is_prefix_of(result)
+  claim every i in 1..result.size {
+    neither_falls(result[i - 1].small_blind, result[i].small_blind)
+  }
+
   @levels + @coming_levels(now)
     .map(level => Level { small_blind: level.small_blind, starts_at: level.starts_at })
 }

@@ -1,7 +1,7 @@
 // Plans the levels that are still to come. A plan is never kept, but is worked out afresh from how
 // the game stands, so it follows each knockout, pause and change of finish.
 import ./bank { Bank }
-import ./blinds { big_blind, next_blind }
+import ./blinds { big_blind, can_pay_both, neither_falls, next_blind }
 import ./chips { Value }
 import ./pace
 import ./timetable { Evening, Slot }
@@ -64,11 +64,9 @@ pub fn coming_levels(standing: Standing) -> List<PlannedLevel> {
   levels
 }
 
-// The blind is a whole number of the level's smallest chip, and that's a chip that players have.
+// Each blind is a whole number of the level's smallest chip, and that's a chip that players have.
 pub spec fn is_payable(level: PlannedLevel, bank: Bank) -> Bool {
-  level.small_blind > 0
-    and level.small_blind % level.smallest_chip == 0
-    and has_chip(bank, level.smallest_chip)
+  can_pay_both(level.small_blind, level.smallest_chip) and has_chip(bank, level.smallest_chip)
 }
 
 spec fn has_chip(bank: Bank, value: Int) -> Bool {
@@ -85,7 +83,7 @@ pub spec fn may_all_follow(small_blind: Int, smallest_chip: Int, levels: [Planne
 
 // Blinds never fall, chips leave only at a break, and none comes back.
 spec fn may_follow(small_blind: Int, smallest_chip: Int, next: PlannedLevel) -> Bool {
-  next.small_blind >= small_blind
+  neither_falls(small_blind, next.small_blind)
     and if next.follows_break {
       next.smallest_chip >= smallest_chip
     } else {

@@ -4,6 +4,9 @@ import ../rules/blinds { big_blind }
 import ../rules/chips { Pile }
 
 pub fn blinds_text(small_blind: Int) -> Text {
+  // A figure that was shortened, as 1,250 to 1.3k, might not be one that the chips can pay.
+  claim result == "{small_blind.with_commas()} / {(2 * small_blind).with_commas()}"
+
   "{small_blind.with_commas()} / {big_blind(small_blind).with_commas()}"
 }
 
