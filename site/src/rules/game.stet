@@ -49,6 +49,18 @@ pub type Game {
   claim every pub method except [advance, pause, resume] {
     if old @phase is :playing { @timer == old @timer }
   }
+  // The methods that may end a break or an exchange each claim that the next level loses no time.
+  claim every pub method except [
+    advance,
+    pause,
+    resume,
+    end_break,
+    finish_exchange,
+    skip_exchange,
+  ] { @timer == old @timer }
+  claim every pub method except [advance, serve, take_back, finish_exchange, skip_exchange] {
+    @phase == old @phase
+  }
   // Chips leave the case, or go out of play, only as a finished exchange says.
   claim every method {
     @bank == old @bank or (old @phase is :exchanging(exchange) and @bank == exchange.finish())
@@ -99,9 +111,18 @@ pub proof fn the_case_is_never_overdrawn(game: Game) {
   claim every stock in game.bank.stocks { game.in_case(stock) >= 0 }
 }
 
+// When a level ends, if it gets its full length and isn't paused.
+spec fn Game.full_end(self, level: Size) -> Moment {
+  require level < @levels.size
+
+  @levels[level].starts_at + 1m * @evening.level_minutes
+}
+
 pub fn Game.new(bank: Bank, names: [Text], evening: Evening) -> Game {
   require names.size == bank.players
   claim result.bank == bank and result.evening == evening and result.phase is :playing
+  claim result.levels == [Level { small_blind: bank.stocks[0].value, starts_at: evening.start }]
+  claim result.timer.runs_until(result.full_end(0))
 
   var game = Game {
     bank,
@@ -125,6 +146,11 @@ pub fn Game.small_blind(self) -> Int {
 
 pub fn Game.is_over(self) -> Bool { @roster.players_left() == 1 }
 
+// Levels run out only when someone has won, or the running big blind is all the chips.
+spec fn Game.has_no_more_levels(self) -> Bool {
+  @is_over() or (@phase is :playing and 2 * @small_blind() >= @bank.worth())
+}
+
 // If the clock is paused, this supposes that it's about to go on.
 pub fn Game.coming_levels(self, now: Moment) -> List<PlannedLevel> {
   // A color that's being retired doesn't count as being in play.
@@ -137,9 +163,7 @@ pub fn Game.coming_levels(self, now: Moment) -> List<PlannedLevel> {
     every level in result { can_pay_both(level.small_blind, lasting.smallest_chip()) }
   }
 
-  // Levels run out only when someone has won, or the running big blind is all the chips.
-  claim result.is_empty()
-    == (@is_over() or (@phase is :playing and 2 * @small_blind() >= @bank.worth()))
+  claim result.is_empty() == @has_no_more_levels()
 
   if @is_over() { return [] }
   plan.coming_levels(Standing {
@@ -169,13 +193,39 @@ pub fn Game.all_levels(self, now: Moment) -> List<Level> {
 pub fn Game.advance(edit self, now: Moment) {
   claim if not (old @timer).has_run_out(now) { identical(self, old self) }
 
+  // A new level gets its full length, and one that's still running keeps its timer.
+  claim if @phase is :playing {
+    if @levels.size == old @levels.size {
+      identical(self, old self)
+    } else {
+      @timer.runs_until(@full_end(@levels.size - 1))
+    }
+  }
+
+  // Nor is one cut short, by the next or by a break, if it came and went while the page was closed.
+  spec first_new = old @levels.size
+  claim every i in first_new..@levels.size { old @timer.ends_at <= @levels[i].starts_at <= now }
+  claim every i in first_new + 1..@levels.size { @full_end(i - 1) <= @levels[i].starts_at }
+  claim if @levels.size > first_new and @phase is not :playing {
+    @full_end(@levels.size - 1) <= now
+  }
+
+  // The clock stays at zero only for an exchange, or once the levels have run out.
+  claim if @timer.has_run_out(now) { @phase is :exchanging(_) or @has_no_more_levels() }
+
   while @timer.has_run_out(now) and @phase is not :exchanging(_) {
+    // A break's timer starts where its level ended.
+    invariant @levels.size == first_new or @full_end(@levels.size - 1) <= @timer.ends_at
+
     if not @begin_next() { return }
   }
 }
 
 // Whether `advance` has anything to do.
 pub fn Game.is_behind(self, now: Moment) -> Bool {
+  claim result
+    == (@timer.has_run_out(now) and not (@phase is :exchanging(_) or @has_no_more_levels()))
+
   @timer.has_run_out(now) and @phase is not :exchanging(_) and not @coming_levels(now).is_empty()
 }
 
@@ -206,9 +256,24 @@ fn break_for(bank: Bank, smallest_chip: Value) -> Phase {
   if Exchange.begin(bank, outgrown) is some(exchange) { :exchanging(exchange) } else { :resting }
 }
 
-pub fn Game.pause(edit self, now: Moment) { @timer.pause(now) }
+pub fn Game.pause(edit self, now: Moment) {
+  // However long the pause lasts, the time that's left stays as it was.
+  claim @timer.is_paused() and every later: Moment {
+    @timer.time_left(later) == (old @timer).time_left(now) and not @timer.has_run_out(later)
+  }
 
-pub fn Game.resume(edit self, now: Moment) { @timer.resume(now) }
+  @timer.pause(now)
+}
+
+pub fn Game.resume(edit self, now: Moment) {
+  claim if (old @timer).is_paused() {
+    @timer.runs_until(now + (old @timer).time_left(now))
+  } else {
+    @timer == old @timer
+  }
+
+  @timer.resume(now)
+}
 
 pub fn Game.knock_out(edit self, seat: Size, now: Moment) { @roster.knock_out(seat, now) }
 
@@ -223,7 +288,14 @@ pub fn Game.move_finish(edit self, shift: Duration, now: Moment) {
   if @can_move_finish(shift, now) { @evening.finish += shift }
 }
 
+// A level starts when its break's timer ends, so it would lose time if that end were in the past.
+spec fn Game.spares_next_level(self, now: Moment) -> Bool {
+  @timer.is_paused() or @timer.ends_at >= now
+}
+
 pub fn Game.end_break(edit self, now: Moment) {
+  claim if old @phase is :resting { @timer.runs_until(now) } else { identical(self, old self) }
+
   if @phase is :resting { @timer = Timer(now) }
 }
 
@@ -266,6 +338,8 @@ pub fn Game.finish_exchange(edit self, now: Moment) {
     @phase is :resting and @bank == exchange.finish()
   }
 
+  claim identical(self, old self) or @spares_next_level(now)
+
   if @waiting_seats().is_empty() and @phase is :exchanging(exchange) {
     bank = exchange.finish()
     @rest(now)
@@ -275,6 +349,9 @@ pub fn Game.finish_exchange(edit self, now: Moment) {
 
 // Leaves the small chips in play until a later break. It's too late once someone has traded.
 pub fn Game.skip_exchange(edit self, now: Moment) {
+  claim @bank == old @bank
+  claim identical(self, old self) or @spares_next_level(now)
+
   if @phase is :exchanging(exchange) and not exchange.has_begun() { @rest(now) }
 }
 

@@ -13,6 +13,16 @@ pub fn Timer.time_left(self, now: Moment) -> Duration { max(@ends_at - (@paused_
 
 pub fn Timer.has_run_out(self, now: Moment) -> Bool { not @is_paused() and now >= @ends_at }
 
+pub spec fn Timer.runs_until(self, end: Moment) -> Bool { @paused_at is none and @ends_at == end }
+
+// A running timer shows just the time until its end, and runs out then and no sooner.
+pub proof fn counts_down(timer: Timer, end: Moment, now: Moment) {
+  require timer.runs_until(end)
+
+  claim not timer.is_paused() and timer.has_run_out(now) == (now >= end)
+  claim now + timer.time_left(now) == max(now, end)
+}
+
 pub fn Timer.pause(edit self, now: Moment) {
   if not @is_paused() { @paused_at = now }
 }
