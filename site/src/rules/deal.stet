@@ -43,6 +43,20 @@ pub fn starting_stack(bank: Bank) -> List<Pile> {
   bank.stocks.map(stock => stock.pile(stock.on_table / bank.players))
 }
 
+// If the host gives every player the stack that she's shown, she hands out just the chips that the
+// bank counts as on the table, and her case has them all.
+pub proof fn the_stacks_go_round(case: Piles, players: PlayerCount, evening: Duration) {
+  claim if deal(case, players, evening) returns some(dealt) {
+    stack = starting_stack(dealt)
+    stack.size == dealt.stocks.size and every i in 0..stack.size {
+      needed = stack[i].count * players
+      needed == dealt.stocks[i].on_table and any pile in case {
+        pile.color == stack[i].color and pile.value == stack[i].value and needed <= pile.count
+      }
+    }
+  }
+}
+
 // The big blinds in a starting stack. The first small blind is one of the smallest chip.
 pub fn opening_depth(bank: Bank) -> Int {
   chips.worth(starting_stack(bank)) / (2 * bank.smallest_chip())

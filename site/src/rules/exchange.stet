@@ -52,6 +52,10 @@ fn have_same_values(a: [Pile], b: [Pile]) -> Bool {
 // Returns none unless the case is sure to have enough to retire this many colors.
 pub fn Exchange.begin(bank: Bank, colors: Size) -> Exchange? {
   claim (result is not none) == bank.can_retire(colors)
+  claim if result is some(exchange) {
+    exchange.uncollected == bank.stocks[..colors].map(stock => stock.pile(stock.on_table))
+      and every swap in exchange.swaps { swap is none }
+  }
 
   if not bank.can_retire(colors) { return none }
   unserved: Swap? = none
@@ -80,9 +84,18 @@ pub spec fn Exchange.differs_only_at(self, seat: Size, other: Exchange) -> Bool 
     and every i in 0..@swaps.size { i == seat or @swaps[i] == other.swaps[i] }
 }
 
-pub fn Exchange.left_in_case(self) -> Int { @new_chip().in_case() - @handed_out() }
+pub fn Exchange.left_in_case(self) -> Int {
+  spec stock = @bank.stocks[@uncollected.size]
+  claim result >= 0 and stock.on_table + @chips_given(stock.value) + result == stock.owned
 
-pub fn Exchange.rounding(self) -> Int { @swaps.sum(swap => swap?.rounding() else 0) }
+  @new_chip().in_case() - @handed_out()
+}
+
+pub fn Exchange.rounding(self) -> Int {
+  claim @swaps.sum(worth_handed_in) + result == @swaps.sum(chips_received) * @new_chip().value
+
+  @swaps.sum(swap => swap?.rounding() else 0)
+}
 
 pub fn Exchange.has_begun(self) -> Bool { @swaps.any(swap => swap is not none) }
 
@@ -119,6 +132,11 @@ pub fn Exchange.serve(edit self, seat: Size, counts: [Count]) -> ignorable Bool 
   claim result == (old @swaps[seat] is none and are_on_table(counts, old @uncollected))
   claim if result { @swaps[seat] == (old self).quote(counts) } else { identical(self, old self) }
   claim every other in 0..@swaps.size { other == seat or @swaps[other] == old @swaps[other] }
+  claim if result {
+    every i in 0..counts.size {
+      @uncollected[i].count == old @uncollected[i].count - counts[i]
+    }
+  }
 
   if @swaps[seat] is not none { return false }
   swap = @quote(counts) else return false
@@ -155,6 +173,7 @@ pub fn Exchange.take_back(edit self, seat: Size) {
 fn combined(piles: Piles, others: Piles, sign: Int = 1) -> Piles {
   proved require have_same_values(others, piles) and (sign == 1 or sign == -1)
   claim have_same_values(result, piles)
+  claim every i in 0..piles.size { result[i].count == piles[i].count + sign * others[i].count }
   claim exact_worth(result) == exact_worth(piles) + sign * exact_worth(others)
 
   var sums = List<Pile>()

@@ -327,6 +327,13 @@ pub fn Game.take_back(edit self, seat: Size) {
 
 // The players who are still in, and haven't yet had their turn in the exchange.
 pub fn Game.waiting_seats(self) -> List<Size> {
+  claim if @phase is :exchanging(under_way) {
+    every seat: Size {
+      is_out = any knockout in @roster.knockouts { knockout.seat == seat }
+      result.has(seat) == (seat < @bank.players and not is_out and under_way.swaps[seat] is none)
+    }
+  }
+
   :exchanging(exchange) = @phase else return []
   @roster.seats_left().filter(seat => exchange.swaps[seat] is none)
 }

@@ -23,6 +23,11 @@ pub fn Roster.new(names: [Text]) -> Roster {
 pub fn Roster.players_left(self) -> Int { @names.size - @knockouts.size }
 
 pub fn Roster.seats_left(self) -> List<Size> {
+  claim every seat: Size {
+    result.has(seat)
+      == (seat < @names.size and every knockout in @knockouts { knockout.seat != seat })
+  }
+
   List.filled_by(@names.size, seat => Size(seat)).filter(seat => @place(seat) is none)
 }
 
