@@ -8,6 +8,7 @@ import ./samples { case_of, evening_of, minute }
 
 type Step =
   | wait(u8)
+  | wait_for_next
   | pause
   | resume
   | knock_out(u8)
@@ -20,12 +21,13 @@ type Step =
   | trade_all(u8)
   | skip_exchange
 
-type Values = tournament | dimes | awkward
+type Values = tournament | dimes | no_nickels | awkward
 
 fn case_for(values: Values, plenty: u8) -> Piles {
   chosen = match values {
     :tournament => [25, 100, 500, 1000]
     :dimes => [1, 5, 10, 25]
+    :no_nickels => [10, 25, 50, 100]
     :awkward => [3, 7, 20, 90]
   }
 
@@ -38,6 +40,7 @@ type Room { game: Game, now: Moment, in_case: Map<Int, Int> }
 fn Room.take_step(edit self, step: Step) {
   match step {
     :wait(minutes) => @now += 1m * Int(minutes)
+    :wait_for_next => @wait_for_next()
     :pause => @game.pause(@now)
     :resume => @game.resume(@now)
     :knock_out(seat) => @game.knock_out(@seat(seat), @now)
@@ -56,6 +59,21 @@ fn Room.take_step(edit self, step: Step) {
   }
 
   @game.advance(@now)
+}
+
+// Lets the timer run out, and expects the level, the break or the exchange that was last announced.
+fn Room.wait_for_next(edit self) {
+  if @game.timer.is_paused() or @game.phase is :exchanging(_) { return }
+  @now += @game.timer.time_left(@now)
+  announced = @game.coming_levels(@now - 1s)
+  next = announced.first() else return
+  @game.advance(@now)
+  match @game.phase {
+    :playing => expect not next.follows_break and @game.small_blind() == next.small_blind
+    :resting => expect next.follows_break and @game.bank.smallest_chip() == next.smallest_chip
+    :exchanging(exchange) =>
+      expect next.follows_break and exchange.new_chip().value == next.smallest_chip
+  }
 }
 
 fn Room.seat(self, number: u8) -> Size { Int(number) % @game.bank.players }
@@ -100,7 +118,7 @@ fn Room.check(self) {
   expect json.try_decode<Game>(json.encode(@game)) == @game
 }
 
-test "the case adds up, no level is cut short or a shock, and the game can be saved" (
+test "the case adds up, levels come as announced, in full and with no shock, and the game saves" (
   values: Values,
   plenty: u8,
   players: PlayerCount,

@@ -192,6 +192,7 @@ pub fn Game.all_levels(self, now: Moment) -> List<Level> {
 // clock until the host is done.
 pub fn Game.advance(edit self, now: Moment) {
   claim if not (old @timer).has_run_out(now) { identical(self, old self) }
+  claim if old @phase is :exchanging(_) { identical(self, old self) }
 
   // A new level gets its full length, and one that's still running keeps its timer.
   claim if @phase is :playing {

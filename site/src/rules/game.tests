@@ -66,6 +66,15 @@ test "a break ends, even if so many chips went missing that the big blind covers
   expect game.phase is :playing and game.coming_levels(minute(160)).is_empty()
 }
 
+test "a saved game that an earlier version dealt 10s and 25s still loads, and plays on" {
+  stocks = [10, 25, 100].map(value => Stock { color: :red, value, owned: 100, on_table: 48 })
+  bank = Bank.of(stocks, 8) else panic("those are in order")
+  saved = json.encode(Game(bank, List.filled(8, Text()), evening_of(240)))
+  var game = json.try_decode<Game>(saved) else panic("it should load")
+  game.advance(minute(20))
+  expect game.small_blind() == 20
+}
+
 test "the finish can't be moved into the past, or beyond the longest evening" {
   expect new_game().can_move_finish(-15m, minute(224))
   expect not new_game().can_move_finish(-15m, minute(225))

@@ -1,4 +1,4 @@
-import test_tabs { BrowserTab, css }
+import test_tabs { BrowserTab, css, open_tab }
 import ../state/speaker { Speaker }
 import ./host { SilentSpeaker, clock_face, come_back_after, shown, start_game }
 
@@ -100,4 +100,24 @@ test "chips that were kept are retired at the next break, along with the next co
   trade(tab, [3])
   tab.type("How many black", "11")
   expect shown(tab, "h3, .sum") == ["Ada hands in", "1,175 becomes 1,500, rounded up by 325"]
+}
+
+test "two tabs share one exchange, and a late undo in one can't reopen it" {
+  first = reach_exchange()
+  second = open_tab("/")
+  second.type("How many green", "40")
+  trade(first, [9])
+  second.press("enter")
+  expect second.is_visible("Bo hands in") and second.value("How many green") == ""
+  trade(second, [1])
+  expect shown(first, ".totals")
+    == ["The case has 82 black left. Rounding has added 150 to the table."]
+
+  second.click("Recount Ada")
+  trade(first, [13, 0, 17, 8, 10, 6])
+  first.click("Finish the exchange")
+  second.click("Undo it")
+  for tab in [first, second] {
+    expect clock_face(tab) == "Break | 10:00 | 300 / 600" and tab.is_visible("5,050")
+  }
 }
