@@ -142,9 +142,25 @@ pub fn Exchange.serve(edit self, seat: Size, counts: [Count]) -> ignorable Bool 
   swap = @quote(counts) else return false
   @uncollected = combined(@uncollected, swap.handed_in, sign: -1)
   @swaps[seat] = swap
-  proof rounding_is_bounded(@swaps, @bank.stocks[@uncollected.size].value)
   prove exact_worth(@uncollected) >= 0
+  proof the_case_covers(@swaps, @bank, @uncollected.size)
   true
+}
+
+// If no more has been handed in than was on the table, the case can pay for it.
+proof fn the_case_covers(swaps: [Swap?], bank: Bank, colors: Size) {
+  require bank.can_retire(colors) and swaps.size == bank.players
+  require swaps.sum(worth_handed_in) <= exact_worth(bank.on_table()[..colors])
+  require every swap in swaps {
+    if swap is some(made) { made.received.value == bank.stocks[colors].value }
+  }
+
+  claim swaps.sum(chips_received) <= bank.stocks[colors].in_case()
+
+  value = bank.stocks[colors].value
+  rounding_is_bounded(swaps, value)
+  most_owed = exact_worth(bank.on_table()[..colors]) + bank.players * (value - 1)
+  quotient_bound(most_owed, value, swaps.sum(chips_received))
 }
 
 // Each seat gains less than one chip, which is what `Bank.can_retire` allows for.
