@@ -159,8 +159,6 @@ proof fn the_case_covers(swaps: [Swap?], bank: Bank, colors: Size) {
 
   value = bank.stocks[colors].value
   rounding_is_bounded(swaps, value)
-  most_owed = exact_worth(bank.on_table()[..colors]) + bank.players * (value - 1)
-  quotient_bound(most_owed, value, swaps.sum(chips_received))
 }
 
 // Each seat gains less than one chip, which is what `Bank.can_retire` allows for.
