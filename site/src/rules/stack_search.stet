@@ -21,7 +21,12 @@ type Candidate {
 
 // Returns how many of each color a player should get, for a stack of about `depth` big blinds, and
 // no fewer than `least_depth`. The case has to be in order of value.
-pub fn best_counts(case: [Pile], players: PlayerCount, depth: Int, least_depth: Int) -> List<Count>? {
+pub fn best_counts(
+  case: [Pile],
+  players: PlayerCount,
+  depth: Int,
+  least_depth: Int,
+) -> List<Count>? {
   var finalists = List<Candidate>()
   for first, pile in case {
     if pile.count / players < fewest_small_chips { continue }
