@@ -67,6 +67,18 @@ test "the stacks don't change while the host counts them out" {
   expect tab.is_visible("5,000") and tab.is_visible("20:00")
 }
 
+test "a game that was set up hours ahead gets levels that suit the time that's left" {
+  first = open_tab("/")
+  first.type("Home by", "20:00")
+  morning_form = first.stored(:local, "setup")
+
+  // This stands for a page that has been open all day, without a tick for each of those seconds.
+  tab = come_back_after(first, 9h)
+  tab.store(:local, "setup", morning_form)
+  tab.click("Start the clock")
+  expect shown(tab, "[role=timer]") == ["10:00"]
+}
+
 test "a finish after midnight is tomorrow, in the host's own time zone" {
   tab = open_blank_tab()
   tab.set_time_zone("Asia/Tokyo")
