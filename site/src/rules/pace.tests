@@ -17,12 +17,19 @@ type Host = skips | trades | dawdles
 
 type Night { game: Game, temper: Temper, host: Host, now: Int = 0 }
 
-fn Night.new(preset: Preset, players: Int, minutes: Int, temper: Temper, host: Host) -> Night {
+fn Night.new(
+  preset: Preset,
+  players: Int,
+  minutes: Int,
+  temper: Temper,
+  host: Host,
+  set_up_ahead: Duration = 0s,
+) -> Night {
   form = Form {
     rows: preset.rows(),
     players: "{players}",
     finish: minute(minutes),
-    planned_at: minute(0),
+    planned_at: minute(0) - set_up_ahead,
   }
 
   Night { game: Game(form.bank(), form.player_names(), form.evening(minute(0))), temper, host }
@@ -104,6 +111,21 @@ test "a game of two or three ends at most two levels late, but can end far too e
   nights = endings_of_any_length(each(2, 3), temper)
   expect nights.filter(night => night.lateness > night.level * 2) == []
   expect nights.filter(night => -night.lateness > night.evening * thirds_lost / 3) == []
+}
+
+type FullTable = Int where 8 <= it <= 24
+type EveningMinutes = Int where 30 <= it <= 720
+
+// The bound isn't in levels, or levels that were too long would excuse themselves.
+test "however long ago it was set up, a game ends within 20 minutes or a sixth of the evening" (
+  preset: Preset,
+  players: FullTable,
+  minutes: EveningMinutes,
+  ahead: u8,
+) {
+  set_time_limit(2m)
+  var night = Night(preset, players, minutes, :steady, :trades, set_up_ahead: 5m * Int(ahead))
+  expect night.lateness().abs() <= max(20m, 1m * minutes / 6)
 }
 
 test "the plan makes up for a long pause" {
