@@ -56,11 +56,11 @@ pub fn Form.set_color(edit self, position: Size, color: Color) {
 }
 
 // This is to the nearest half hour, so that a minute under four hours is planned as four hours are.
-fn Form.planned_length(self) -> Duration { (@finish - @planned_at + 15m).round_down(30m) }
+fn Form.length_from(self, start: Moment) -> Duration { (@finish - start + 15m).round_down(30m) }
 
 pub fn Form.bank(self) -> Bank fails Problem {
   (case, players) = (@case(), @player_count())
-  deal.deal(case, players, @planned_length()) else fail Problem {
+  deal.deal(case, players, @length_from(@planned_at)) else fail Problem {
     advice: "There aren't enough small chips for {players} players. Add some, or {better_values(case)}.",
   }
 }
@@ -147,6 +147,6 @@ pub fn Form.evening(self, start: Moment) -> Evening fails Problem {
     fail Problem { advice: "Choose a time to go home that's from 30 minutes to 12 hours away." }
   }
 
-  level_minutes = @level_minutes else timetable.suggested_level_minutes(@planned_length())
+  level_minutes = @level_minutes else timetable.suggested_level_minutes(@length_from(start))
   Evening { start, finish: @finish, level_minutes, break_minutes: @break_minutes }
 }

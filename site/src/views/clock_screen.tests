@@ -64,7 +64,7 @@ test "the stacks don't change while the host counts them out" {
   tab = come_back_after(open_tab("/"), 55m)
   expect tab.is_visible("Give each player 5,000")
   tab.click("Start the clock")
-  expect tab.is_visible("5,000") and tab.is_visible("20:00")
+  expect tab.is_visible("5,000") and tab.is_visible("15:00")
 }
 
 test "a game that was set up hours ahead gets levels that suit the time that's left" {
