@@ -67,6 +67,15 @@ test "the stacks don't change while the host counts them out" {
   expect tab.is_visible("5,000") and tab.is_visible("15:00")
 }
 
+test "stacks that were counted out before a rehearsal are still the stacks after it" {
+  tab = come_back_after(open_tab("/"), 59m + 50s)
+  expect shown(tab, ".pile-count") == ["8 green", "8 black", "8 purple"]
+  tab.click("Rehearse it first")
+  wait(20s)
+  tab.click("End rehearsal")
+  expect shown(tab, ".pile-count") == ["8 green", "8 black", "8 purple"]
+}
+
 test "a game that was set up hours ahead gets levels that suit the time that's left" {
   first = open_tab("/")
   first.type("Home by", "20:00")

@@ -1,6 +1,6 @@
-import test_tabs { BrowserTab, css, open_tab, role }
+import test_tabs { BrowserTab, css, open_tab, role, wait }
 import ../state/speaker { Speaker }
-import ./host { SilentSpeaker }
+import ./host { SilentSpeaker, come_back_after }
 
 with test_tabs, Speaker = SilentSpeaker {}
 
@@ -24,6 +24,19 @@ test "the stack follows the finish, the players and the case, which are all reme
   tab.type("Color 3", "pink")
   tab.reload()
   expect stack(tab) == ["10 white", "8 red", "2 pink"] and tab.value("Home by") == "11:00"
+}
+
+test "a finish that's drawing near is kept through a reload" {
+  first = open_tab("/")
+  first.type("Home by", "09:45")
+  expect come_back_after(first, 20m).value("Home by") == "09:45"
+}
+
+test "a page that's left open past its finish is ready for the next game" {
+  tab = open_tab("/")
+  tab.type("Home by", "09:01")
+  wait(61s)
+  expect tab.value("Home by") == "13:00" and tab.is_visible("Start the clock")
 }
 
 test "a row that's left blank is ignored, and one that's half filled is pointed out" {
