@@ -33,6 +33,9 @@ pub fn Form.set_finish(edit self, finish: Moment, now: Moment) {
 
 // A form may have been saved this afternoon, or last month.
 pub fn Form.freshen(edit self, now: Moment) {
+  // The host may have counted out the stacks, so until her evening is over only she changes them.
+  claim if old @finish > now { identical(self, old self) }
+
   if @finish < now + shortest_evening {
     @set_finish((now + usual_evening + 15m).round_down(30m), now)
   } else if now - @planned_at > 1h {

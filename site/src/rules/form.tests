@@ -59,6 +59,14 @@ test "stacks are sized afresh after a long wait, but not after a short one" {
   expect form.finish == minute(240) and form.bank().worth() == 8 * 3000
 }
 
+test "whenever a form is found with its finish gone by, a game can start from it" (late: u32) {
+  var form = filled_in()
+  now = form.finish + 1s * Int(late)
+  form.freshen(now)
+  expect form.evening(now) succeeds
+  expect form.bank() == filled_in().bank()
+}
+
 test "no two rows have the same color" {
   var form = Form { rows: Preset.starter.rows() }
   form.add_row()
