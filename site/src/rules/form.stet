@@ -36,10 +36,8 @@ pub fn Form.freshen(edit self, now: Moment) {
   // The host may have counted out the stacks, so until her evening is over only she changes them.
   claim if old @finish > now { identical(self, old self) }
 
-  if @finish < now + shortest_evening {
+  if @finish <= now {
     @set_finish((now + usual_evening + 15m).round_down(30m), now)
-  } else if now - @planned_at > 1h {
-    @planned_at = now
   }
 }
 

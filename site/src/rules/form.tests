@@ -51,12 +51,12 @@ test "a finish that has passed gives way to one about four hours off" {
   expect form.finish == minute(1260)
 }
 
-test "stacks are sized afresh after a long wait, but not after a short one" {
+test "stacks stay as they were after a short wait or a long one" {
   var form = filled_in()
   form.freshen(minute(50))
   expect form == filled_in()
   form.freshen(minute(120))
-  expect form.finish == minute(240) and form.bank().worth() == 8 * 3000
+  expect form.finish == minute(240) and form.bank().worth() == 8 * 5000
 }
 
 test "whenever a form is found with its finish gone by, a game can start from it" (late: u32) {

@@ -27,8 +27,10 @@ pub view SetupScreen() {
   live preview = preview_of(setup.form, @this_minute)
 
   task freshen_form {
-    opened_at = Clock.now()
-    setup.change(it => it.freshen(opened_at))
+    run while setup.form.finish <= tonight.now
+
+    now = Clock.now()
+    setup.change(it => it.freshen(now))
   }
 
   <main class="setup">

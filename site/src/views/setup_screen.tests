@@ -35,6 +35,7 @@ test "a finish that's drawing near is kept through a reload" {
 test "a page that's left open past its finish is ready for the next game" {
   tab = open_tab("/")
   tab.type("Home by", "09:01")
+  tab.focus("Players")  // A time field shows no new value while someone is in it.
   wait(61s)
   expect tab.value("Home by") == "13:00" and tab.is_visible("Start the clock")
 }
