@@ -31,6 +31,12 @@ test "tens and 25s are dealt together only with a chip that makes change for bot
   expect stack_for(case_of([(10, 100), (25, 100)]), 8, 4h) is none
 }
 
+test "a chip isn't dealt if all the smaller ones on the table couldn't buy it" {
+  // Eight players can have only 48 of these 1s between them.
+  case = case_of([(1, 50), (50, 100), (100, 100)])
+  expect deal(case, 8, 4h)?.smallest_chip() == 50
+}
+
 test "one color will do, if there's enough of it" {
   expect stack_for(case_of([(1, 200)]), 4, 2h) == [(1, 50)]
   expect stack_for(case_of([(1, 79)]), 4, 2h) is none
