@@ -52,6 +52,12 @@ pub spec fn can_break_any_chip(bank: Bank) -> Bool {
   every stock in bank.stocks { stock.value % bank.stocks[0].value == 0 }
 }
 
+// A value that divides the others is no use if there are too few chips of it. This says that any
+// chip could be bought with the smaller ones that are on the table.
+pub spec fn has_enough_change(bank: Bank) -> Bool {
+  every i in 1..bank.stocks.size { chips.exact_worth(bank.on_table()[..i]) >= bank.stocks[i].value }
+}
+
 // The most chips of one value that it can take to buy up some smaller ones, however those are
 // spread among the players, if each player's share is rounded up.
 pub fn most_chips_to_buy(worth: Int, value: Value, players: PlayerCount) -> Int {

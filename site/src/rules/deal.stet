@@ -1,5 +1,5 @@
 // Deals equal starting stacks from the host's case.
-import ./bank { Bank, PlayerCount, Stock, can_break_any_chip }
+import ./bank { Bank, PlayerCount, Stock, can_break_any_chip, has_enough_change }
 import ./chips { Pile, Piles }
 import ./stack_search
 
@@ -14,7 +14,7 @@ pub fn deal(case: Piles, players: PlayerCount, evening: Duration) -> Bank? {
     bank.players == players and every stock in bank.stocks { is_fair(stock, case, players) }
   }
 
-  claim if result is some(dealt) { can_break_any_chip(dealt) }
+  claim if result is some(dealt) { can_break_any_chip(dealt) and has_enough_change(dealt) }
 
   in_order = case.sorted_by(pile => pile.value)
   counts = try stack_search.best_counts(in_order, players, ideal_depth(evening), least_depth)

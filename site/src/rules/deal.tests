@@ -73,3 +73,28 @@ test "a case of common values is refused only if it holds no playable stack" (
   case = case_of(List.filled_by(7, i => (values[i], Int(counts[i]))))
   expect (deal(case, players, 1h * (1 + Int(hours) % 12)) is not none) == has_a_stack(case, players)
 }
+
+// Whether some of these chips come to just this amount.
+fn can_count_out(amount: Int, piles: [Pile]) -> Bool {
+  var is_reached = List.filled_by(amount + 1, sum => sum == 0)
+  for pile in piles {
+    for _ in 0..pile.count {
+      for sum in reverse pile.value..amount + 1 {
+        if is_reached[sum - pile.value] { is_reached[sum] = true }
+      }
+    }
+  }
+
+  is_reached[amount]
+}
+
+test "the table can count out exact change for every chip that's dealt" (
+  counts: [u8?; 7],
+  players: PlayerCount,
+  hours: u8,
+) {
+  values = [1, 5, 10, 25, 50, 100, 500]
+  case = case_of(List.filled_by(7, i => (values[i], Int(counts[i] else 0))))
+  table = deal(case, players, 1h * (1 + Int(hours) % 12))?.on_table() else return
+  for i in 1..table.size { expect can_count_out(table[i].value, table[..i]) }
+}
