@@ -54,8 +54,8 @@ pub spec fn can_break_any_chip(bank: Bank) -> Bool {
 
 // A value that divides the others is no use if there are too few chips of it. This says that any
 // chip could be bought with the smaller ones that are on the table.
-pub spec fn has_enough_change(bank: Bank) -> Bool {
-  every i in 1..bank.stocks.size { chips.exact_worth(bank.on_table()[..i]) >= bank.stocks[i].value }
+pub fn Bank.has_enough_change(self) -> Bool {
+  every i in 1..@stocks.size { chips.worth(@on_table()[..i]) >= @stocks[i].value }
 }
 
 // The most chips of one value that it can take to buy up some smaller ones, however those are

@@ -1,5 +1,5 @@
 // Deals equal starting stacks from the host's case.
-import ./bank { Bank, PlayerCount, Stock, can_break_any_chip, has_enough_change }
+import ./bank { Bank, PlayerCount, Stock, can_break_any_chip }
 import ./chips { Pile, Piles }
 import ./stack_search
 
@@ -14,7 +14,7 @@ pub fn deal(case: Piles, players: PlayerCount, evening: Duration) -> Bank? {
     bank.players == players and every stock in bank.stocks { is_fair(stock, case, players) }
   }
 
-  claim if result is some(dealt) { can_break_any_chip(dealt) and has_enough_change(dealt) }
+  claim if result is some(dealt) { can_break_any_chip(dealt) and dealt.has_enough_change() }
 
   in_order = case.sorted_by(pile => pile.value)
   counts = try stack_search.best_counts(in_order, players, ideal_depth(evening), least_depth)
@@ -27,7 +27,8 @@ pub fn deal(case: Piles, players: PlayerCount, evening: Duration) -> Bank? {
   }
 
   bank = try Bank.of(stocks, players)
-  if not bank.makes_change() or opening_depth(bank) < least_depth { return none }
+  if not bank.makes_change() or not bank.has_enough_change() { return none }
+  if opening_depth(bank) < least_depth { return none }
   bank
 }
 

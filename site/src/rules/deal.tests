@@ -58,9 +58,14 @@ test "any case with twenty chips of a color for each player can be dealt" (
 // Whether some color, with all those that it can make change for, gives everyone ten big blinds.
 fn has_a_stack(case: Piles, players: Int) -> Bool {
   case.any(smallest => {
-    usable = case.filter(pile => pile.value % smallest.value == 0)
-    smallest.count >= 4 * players
-      and usable.sum(pile => pile.count / players * pile.value) >= 20 * smallest.value
+    var stack = 0
+    for pile in case.filter(pile => pile.value % smallest.value == 0) {
+      if pile == smallest or stack * players >= pile.value {
+        stack += pile.count / players * pile.value
+      }
+    }
+
+    smallest.count >= 4 * players and stack >= 20 * smallest.value
   })
 }
 

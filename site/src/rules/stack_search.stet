@@ -67,7 +67,9 @@ fn add_color(
   for candidate in candidates {
     fewest = if candidate.worth == 0 { fewest_small_chips } else { 0 }
     most = min(min(pile.count / players, tallest_pile), (2 * goal - candidate.worth) / pile.value)
+    can_be_broken = candidate.worth == 0 or candidate.worth * players >= pile.value
     for count in fewest..=most {
+      if count > 0 and not can_be_broken { break }
       next = candidate.plus(pile, count, players, goal)
       if by_worth.get(next.worth) is some(rival) and rival.cost <= next.cost { continue }
       by_worth[next.worth] = next
