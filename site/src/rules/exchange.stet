@@ -168,6 +168,7 @@ proof fn rounding_is_bounded(swaps: [Swap?], value: chips.Value) {
   }
 
   claim swaps.sum(chips_received) * value <= swaps.sum(worth_handed_in) + swaps.size * (value - 1)
+  claim swaps.sum(chips_received) * value >= swaps.sum(worth_handed_in)
 
   if swaps.size > 0 { rounding_is_bounded(swaps[..swaps.size - 1], value) }
 }
@@ -208,6 +209,35 @@ pub fn Exchange.finish(self) -> Bank {
     == @bank.stocks[@uncollected.size].in_case() - @swaps.sum(chips_received)
 
   @bank.after_retiring(@uncollected.size, @handed_out())
+}
+
+// So long as no chip goes missing, the table still has enough small ones to break each larger one.
+pub proof fn an_exchange_leaves_enough_change(exchange: Exchange) {
+  require exchange.bank.has_enough_change() and exact_worth(exchange.uncollected) == 0
+
+  claim exchange.finish().has_enough_change()
+
+  rounding_is_bounded(exchange.swaps, exchange.new_chip().value)
+  (before, after, colors) = (exchange.bank, exchange.finish(), exchange.uncollected.size)
+  prove every i in 1..after.stocks.size {
+    exact_worth(after.on_table()[..i]) >= exact_worth(before.on_table()[..colors + i])
+  } by {
+    small_chips_keep_their_worth(before, colors, exchange.handed_out(), i)
+  }
+}
+
+// If the retired colors are paid for in full, the smallest that are kept make up for them.
+proof fn small_chips_keep_their_worth(bank: Bank, colors: Size, handed_out: Count, kept: Size) {
+  require kept >= 1 and colors + kept <= bank.stocks.size
+  require handed_out <= bank.stocks[colors].in_case()
+  require handed_out * bank.stocks[colors].value >= exact_worth(bank.on_table()[..colors])
+
+  claim exact_worth(bank.after_retiring(colors, handed_out).on_table()[..kept])
+    >= exact_worth(bank.on_table()[..colors + kept])
+
+  if kept > 1 {
+    small_chips_keep_their_worth(bank, colors, handed_out, kept - 1)
+  }
 }
 
 // An exchange is saved as the counts that were entered, and is read by making those swaps again. So
