@@ -89,6 +89,14 @@ test "a stray click that loses a counted case can be undone" {
   expect tab.value("Count of green") == "143"
 }
 
+test "undoing a removal keeps what has been typed since" {
+  tab = open_tab("/")
+  tab.click("Remove orange")
+  tab.type("Count of green", "143")
+  tab.click("Undo")
+  expect tab.value("Count of green") == "143" and tab.value("Count of orange") == "25"
+}
+
 test "the host is told if her case can't pay for any exchange" {
   tab = open_tab("/")
   tab.click("200 set")
