@@ -1,4 +1,5 @@
 import test_tabs { BrowserTab, css, open_tab, role, wait }
+import ../rules/chips { Color }
 import ../state/speaker { Speaker }
 import ./host { SilentSpeaker, come_back_after }
 
@@ -95,6 +96,28 @@ test "undoing a removal keeps what has been typed since" {
   tab.type("Count of green", "143")
   tab.click("Undo")
   expect tab.value("Count of green") == "143" and tab.value("Count of orange") == "25"
+}
+
+// The count and the value in each row of the form.
+fn entered(tab: BrowserTab) -> List<Text> {
+  Color.all
+    .filter(color => tab.is_visible("Count of {color.name}"))
+    .map(color => "{tab.value("Count of {color.name}")} of {tab.value("Value of {color.name}")}")
+}
+
+test "whatever came between, an Undo loses nothing that another can't bring back" {
+  tab = open_tab("/")
+  tab.type("Count of green", "143")
+  tab.click(each("Remove green", "Remove orange", "300 set"))
+  if each(false, true) { tab.click("Add a color") }
+  tab.type("Color 3", each("green", "orange"))
+  tab.type(each("Count of black", "Value of black"), "75")
+  typed = entered(tab)
+
+  tab.click("Undo")
+  if tab.is_visible("Undo") { tab.click("Undo") }
+  kept = entered(tab)
+  expect typed.filter(row => not kept.has(row)) == []
 }
 
 test "the host is told if her case can't pay for any exchange" {
