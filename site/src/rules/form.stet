@@ -41,9 +41,20 @@ pub fn Form.freshen(edit self, now: Moment) {
   }
 }
 
+fn Form.spare_colors(self) -> List<Color> {
+  Color.all.filter(color => not @rows.any(row => row.color == color))
+}
+
 pub fn Form.add_row(edit self) {
-  color = Color.all.first_where(color => not @rows.any(row => row.color == color)) else return
+  color = @spare_colors().first() else return
   if @rows.size < chips.max_colors { @rows.push(Row { color }) }
+}
+
+// Undoes the removal of a row. If another has taken its color since, it gets a spare one.
+pub fn Form.put_back(edit self, row: Row, position: Size) {
+  spare = @spare_colors()
+  color = if spare.has(row.color) { row.color } else { spare.first() else return }
+  @rows.insert(min(position, @rows.size), Row { ..row, color })
 }
 
 // If another row has that color, the two trade colors.

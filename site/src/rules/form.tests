@@ -73,3 +73,14 @@ test "no two rows have the same color" {
   form.set_color(0, :blue)
   expect form.rows.map(row => row.color) == [:blue, :red, :white, :green]
 }
+
+test "a row is put back in its place, with a spare color if its own has been taken" {
+  var form = filled_in()
+  black = form.rows.remove(1)
+  form.put_back(black, 1)
+  expect form == filled_in()
+
+  form.rows = [Row { color: :black }]
+  form.put_back(black, 3)
+  expect form.rows == [Row { color: :black }, Row { ..black, color: :white }]
+}

@@ -8,27 +8,28 @@ import ../state/setup
 import ./chip { Chip }
 
 fn use_preset(preset: Preset) {
-  if Preset.all.any(other => other.rows() == setup.form.rows) {
-    setup.change(it => it.rows = preset.rows())
-  } else {
-    replace_rows(preset.rows(), "Your case was replaced by the {preset.label}.")
-  }
+  replace_rows(preset.rows(), "Your case was replaced by the {preset.label}.")
 }
 
-fn remove(color: Color) {
-  replace_rows(
-    setup.form.rows.filter(row => row.color != color),
-    "The {color.name} chips were removed.",
-  )
-}
-
-// The host may have counted her chips by hand, so a stray click mustn't lose them.
+// The host may have counted her chips by hand, so a stray click mustn't lose them, even on Undo.
 action replace_rows(rows: List<Row>, notice: Text) {
   overlap if running
 
   before = copy setup.form.rows
   setup.change(it => it.rows = copy rows)
-  if await toasts.show_with_button(notice, "Undo") { setup.change(it => it.rows = copy before) }
+  if Preset.all.any(preset => preset.rows() == before) { return }
+  if await toasts.show_with_button(notice, "Undo") {
+    replace_rows(before, "Your case was put back as it was.")
+  }
+}
+
+action remove(row: Row, position: Size) {
+  overlap if running
+
+  setup.change(it => it.rows.retain(other => other.color != row.color))
+  if await toasts.show_with_button("The {row.color.name} chips were removed.", "Undo") {
+    setup.change(it => it.put_back(row, position))
+  }
 }
 
 pub view CaseForm() {
@@ -81,7 +82,11 @@ view CaseRow(position: Size, row: Row) {
       value={row.count}
       on.input={setup.change(it => it.rows[position].count = copy value)}
     />
-    <button class="ghost icon" aria-label="Remove {row.color.name}" on.click={remove(row.color)}>
+    <button
+      class="ghost icon"
+      aria-label="Remove {row.color.name}"
+      on.click={remove(row, position)}
+    >
       <Icon name={icons.x}/>
     </button>
   </div>
