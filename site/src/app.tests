@@ -24,6 +24,14 @@ test "the keys pause the clock and silence it, and the silence is remembered" {
   expect tab.is_visible("Turn sound on")
 }
 
+test "a key that's held down acts once" {
+  tab = start_game()
+  tab.key_down("p")
+  tab.key_repeat("p")
+  tab.key_up("p")
+  expect tab.is_visible("Paused")
+}
+
 test "on a phone, each screen fits, and the clock is in sight as it starts" {
   set_time_limit(2m)
   first = open_tab("/")

@@ -90,6 +90,12 @@ test "a stray click that loses a counted case can be undone" {
   expect tab.value("Count of green") == "143"
 }
 
+test "a double click removes one color" {
+  tab = open_tab("/")
+  tab.double_click("Remove yellow")
+  expect tab.is_visible("Count of orange") and not tab.is_visible("Count of yellow")
+}
+
 test "undoing a removal keeps what has been typed since" {
   tab = open_tab("/")
   tab.click("Remove orange")
