@@ -32,6 +32,45 @@ test "a key that's held down acts once" {
   expect tab.is_visible("Paused")
 }
 
+test "holding any shortcut does what pressing it does" {
+  (pressed, held) = (open_tab("/", browser: "pressed"), open_tab("/", browser: "held"))
+  for tab in [pressed, held] { tab.click("Start the clock") }
+  key = each(commands).keys
+  pressed.press(key)
+  held.key_down(key)
+  for _ in 0..3 {
+    held.key_repeat(key)
+    expect held.screen() == pressed.screen()
+  }
+}
+
+test "from the form to an exchange, a double click on a button that goes away is one click" {
+  set_time_limit(3m)
+  (once, twice) = (open_tab("/", browser: "once"), open_tab("/", browser: "twice"))
+  steps = [
+    (0, "Remove yellow"),
+    (0, "Rehearse it first"),
+    (3, "End the break"),
+    (3, "Keep them for now"),
+    (0, "Knock out Seat 1"),
+    (0, "Bring back Seat 1"),
+    (0, "End rehearsal"),
+    (0, "Start the clock"),
+  ]
+
+  for (skips, button) in steps {
+    for tab in [once, twice] {
+      for _ in 0..skips { tab.click("Skip ahead") }
+    }
+
+    once.click(button)
+    twice.point_at(button, 10.0, 10.0)
+    twice.double_click(button)
+    wait(1s)
+    expect twice.screen() == once.screen()
+  }
+}
+
 test "on a phone, each screen fits, and the clock is in sight as it starts" {
   set_time_limit(2m)
   first = open_tab("/")

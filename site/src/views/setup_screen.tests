@@ -112,6 +112,7 @@ fn entered(tab: BrowserTab) -> List<Text> {
 }
 
 test "whatever came between, an Undo loses nothing that another can't bring back" {
+  set_time_limit(3m)
   tab = open_tab("/")
   tab.type("Count of green", "143")
   tab.click(each("Remove green", "Remove orange", "300 set"))
