@@ -22,7 +22,7 @@ const commands: List<Command<Shortcut>> = [
 var listener = shortcuts.Listener()
 
 fn hear_key(event: KeyEvent) {
-  if not tonight.is_game_on { return }
+  if event.repeat or not tonight.is_game_on { return }
   Speaker.wake()
   match @listener.press(event, commands) else return {
     :pause => tonight.toggle_pause()

@@ -82,7 +82,9 @@ view CaseRow(position: Size, row: Row) {
       value={row.count}
       on.input={setup.change(it => it.rows[position].count = copy value)}
     />
+    // The key makes the next row's button a new one, which the rest of a double click can't press.
     <button
+      key={row.color}
       class="ghost icon"
       aria-label="Remove {row.color.name}"
       on.click={remove(row, position)}
