@@ -60,6 +60,26 @@ test "ending a game takes a second answer" {
   expect tab.value("Names, if you like").starts_with("Ada") and tab.title() == "Last Hand"
 }
 
+test "a question that was left open in one tab can't end the next game" {
+  first = start_game()
+  second = open_tab("/")
+  for tab in [first, second] { tab.click("End game") }
+  first.click("End it")
+  wait(5s)
+  first.click("Start the clock")
+  second.click("End it")
+  expect first.is_visible("Level 1")
+}
+
+test "a tab that hasn't heard of a game shows it, and doesn't start another over it" {
+  elsewhere = start_game()
+  elsewhere.click("Knock out Bo")
+  tab = open_tab("/", browser: "asleep")
+  tab.store(:local, "tonight", elsewhere.stored(:local, "tonight"), is_heard: false)
+  tab.click(each("Start the clock", "Rehearse it first"))
+  expect shown(tab, ".out .name") == ["Bo"]
+}
+
 test "the stacks don't change while the host counts them out" {
   tab = come_back_after(open_tab("/"), 55m)
   expect tab.is_visible("Give each player 5,000")

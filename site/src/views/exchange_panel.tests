@@ -121,3 +121,15 @@ test "two tabs share one exchange, and a late undo in one can't reopen it" {
     expect clock_face(tab) == "Break | 10:00 | 300 / 600" and tab.is_visible("5,050")
   }
 }
+
+test "a question that was left open in one tab can't undo a later swap" {
+  first = reach_exchange()
+  trade(first, [9])
+  second = open_tab("/")
+  for tab in [first, second] { tab.click("Recount Ada") }
+  first.click("Undo it")
+  trade(first, [20])
+  second.click("Undo it")
+  expect shown(first, ".totals")
+    == ["The case has 81 black left. Rounding has added 0 to the table."]
+}
