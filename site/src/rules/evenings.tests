@@ -97,9 +97,8 @@ fn Room.trade(edit self, count: u8) {
 fn Room.recount(edit self, seat: Size) {
   if @game.phase is :exchanging(exchange) and exchange.swaps[seat] is some(swap) {
     @in_case.get_or_insert(swap.received.value, 0) += swap.received.count
+    @game.take_back(seat, swap)
   }
-
-  @game.take_back(seat)
 }
 
 fn Room.check(self) {

@@ -3,7 +3,7 @@ import json { Json }
 import ./bank { Bank, Stock, can_break_any_chip }
 import ./blinds { can_pay_both, neither_falls }
 import ./chips { Count, Value }
-import ./exchange { Exchange }
+import ./exchange { Exchange, Swap }
 import ./plan { PlannedLevel, Standing }
 import ./roster { Roster }
 import ./timer { Timer }
@@ -314,8 +314,9 @@ pub fn Game.serve(edit self, seat: Size, counts: [Count]) {
   if edit @phase is :exchanging(exchange) { exchange.serve(seat, counts) }
 }
 
-pub fn Game.take_back(edit self, seat: Size) {
-  claim if old @phase is :exchanging(before) {
+pub fn Game.take_back(edit self, seat: Size, swap: Swap) {
+  // Only the chips of the swap that the host was shown go back in the case.
+  claim if old @phase is :exchanging(before) and before.swaps[seat] == swap {
     @phase is :exchanging(after)
       and after.differs_only_at(seat, before)
       and after.swaps[seat] is none

@@ -8,6 +8,24 @@ import ../rules/timetable { Evening }
 // A rehearsal is an ordinary game whose time can be wound forward, so it keeps all the same rules.
 data Tonight is Json { game: Game? = none, is_rehearsal: Bool = false, seconds_skipped: Int = 0 }
 
+// Another tab may have started or ended a game since the host last looked, so these two claim to
+// leave alone any game that she didn't mean.
+fn Tonight.start(edit self, started: Game, as_rehearsal: Bool) {
+  claim if old @game is none { @game == started } else { identical(self, old self) }
+
+  self = Tonight { game: started, is_rehearsal: as_rehearsal }
+}
+
+fn Tonight.end(edit self, started_at: Moment) {
+  claim if (old @game)?.evening.start == started_at {
+    @game is none
+  } else {
+    identical(self, old self)
+  }
+
+  self = Tonight {}
+}
+
 live saved = storage.slot("tonight", Tonight {})
 
 // All times are in whole seconds, so that the countdown changes just as the clock ticks.
@@ -48,10 +66,10 @@ pub fn change(make_change: pure fn(edit Game, Moment)) {
 pub fn start(preview: Game, is_rehearsal: Bool = false) {
   catch_up()
   started = Game(preview.bank, preview.roster.names, Evening { ..preview.evening, start: @now })
-  @saved.set(Tonight { game: started, is_rehearsal })
+  @saved.change(it => it.start(started, is_rehearsal))
 }
 
-pub fn end() { @saved.set(Tonight {}) }
+pub fn end(started_at: Moment) { @saved.change(it => it.end(started_at)) }
 
 // Winds a rehearsal on to the end of the running level or break.
 pub fn skip_ahead() {

@@ -43,10 +43,11 @@ pub view Ledger(exchange: Exchange, names: [Text], on.recount: Size) {
 
   // The page only undoes its own figures, so the host has to be told to undo the real swap too.
   fn recount(take entry: Entry) {
+    swap = copy exchange.swaps[entry.seat] else return
     detail = "{entry.player} got {entry.received}. Put things back as they were, and count again."
     if not await dialog.confirm("Undo this swap?", detail: detail, accept: "Undo it") { return }
     await on.recount(entry.seat)
-    tonight.change((it, _) => it.take_back(entry.seat))
+    tonight.change((it, _) => it.take_back(entry.seat, swap))
   }
 
   <data_table.Table table={@table} label="Swaps so far" class="ledger">

@@ -1,6 +1,7 @@
 // The bar along the top of every screen.
 import icons { Icon }
 import widgets/dialog
+import ../rules/game { Game }
 import ../state/device
 import ../state/tonight
 
@@ -8,14 +9,18 @@ pub view TopBar() {
   <header class="top-bar">
     <p class="wordmark"><img src="/icon.svg" alt="" width="28" height="28"/>"Last Hand"</p>
     if tonight.is_game_on { <DeviceButtons/> }
-    if tonight.game?.is_over() == true {
-      <button class="primary" on.click={tonight.end()}>"New game"</button>
-    } else if tonight.is_rehearsal {
-      <button class="ghost" on.click={tonight.end()}>"End rehearsal"</button>
-    } else if tonight.game is not none {
-      <button class="ghost" on.click={await end_game()}>"End game"</button>
-    }
+    if tonight.game is some(game) { <EndButton game={game}/> }
   </header>
+}
+
+view EndButton(game: Game) {
+  if game.is_over() {
+    <button class="primary" on.click={tonight.end(game.evening.start)}>"New game"</button>
+  } else if tonight.is_rehearsal {
+    <button class="ghost" on.click={tonight.end(game.evening.start)}>"End rehearsal"</button>
+  } else {
+    <button class="ghost" on.click={await end_game(game.evening.start)}>"End game"</button>
+  }
 }
 
 view DeviceButtons() {
@@ -35,7 +40,7 @@ view DeviceButtons() {
   </button>
 }
 
-fn end_game() {
+fn end_game(started_at: Moment) {
   detail = "The clock and the results will be cleared. Your case and the names are kept."
   if await dialog.confirm(
     "End this game?",
@@ -44,6 +49,6 @@ fn end_game() {
     decline: "Keep playing",
     is_destructive: true,
   ) {
-    tonight.end()
+    tonight.end(started_at)
   }
 }
