@@ -324,7 +324,9 @@ pub fn Game.take_back(edit self, seat: Size, swap: Swap) {
     identical(self, old self)
   }
 
-  if edit @phase is :exchanging(exchange) { exchange.take_back(seat) }
+  if edit @phase is :exchanging(exchange) and exchange.swaps[seat] == swap {
+    exchange.take_back(seat)
+  }
 }
 
 // The players who are still in, and haven't yet had their turn in the exchange.

@@ -8,12 +8,12 @@ import ../rules/timetable { Evening }
 // A rehearsal is an ordinary game whose time can be wound forward, so it keeps all the same rules.
 data Tonight is Json { game: Game? = none, is_rehearsal: Bool = false, seconds_skipped: Int = 0 }
 
-// Another tab may have started or ended a game since the host last looked, so these two claim to
-// leave alone any game that she didn't mean.
+// Another tab may have started or ended a game since the host last looked, so these two leave
+// alone any game that she didn't mean.
 fn Tonight.start(edit self, started: Game, as_rehearsal: Bool) {
   claim if old @game is none { @game == started } else { identical(self, old self) }
 
-  self = Tonight { game: started, is_rehearsal: as_rehearsal }
+  if @game is none { self = Tonight { game: started, is_rehearsal: as_rehearsal } }
 }
 
 fn Tonight.end(edit self, started_at: Moment) {
@@ -23,7 +23,7 @@ fn Tonight.end(edit self, started_at: Moment) {
     identical(self, old self)
   }
 
-  self = Tonight {}
+  if @game?.evening.start == started_at { self = Tonight {} }
 }
 
 live saved = storage.slot("tonight", Tonight {})
