@@ -113,6 +113,11 @@ test "a game of two or three ends at most two levels late, but can end far too e
   expect nights.filter(night => -night.lateness > night.evening * thirds_lost / 3) == []
 }
 
+test "two steady players who ask for three hours aren't sent home over a level early" {
+  var night = Night(:tournament, 2, 180, :steady, :trades)
+  expect night.lateness().abs() <= 15m
+}
+
 type FullTable = Int where 8 <= it <= 24
 type EveningMinutes = Int where 30 <= it <= 720
 
