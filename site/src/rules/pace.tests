@@ -133,6 +133,15 @@ test "however long ago it was set up, a game ends within 20 minutes or a sixth o
   expect night.lateness().abs() <= max(20m, 1m * minutes / 6)
 }
 
+// A steady table plays just as the planner supposes, so any miss is the planner's own.
+test "a steady game of two or three, of any length, ends within two and a half levels" (
+  preset: Preset,
+  minutes: EveningMinutes,
+) {
+  var night = Night(preset, each(2, 3), minutes, :steady, :trades)
+  expect night.lateness().abs() <= night.game.evening.level_length() * 5 / 2
+}
+
 test "the plan makes up for a long pause" {
   var night = Night(each(Preset.all), 8, 240, each(Temper.all), :trades)
   night.play_until(90)
