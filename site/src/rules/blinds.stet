@@ -11,8 +11,8 @@ const round_amounts: List<F64> = List.filled_by(13 * round_figures.size, i => {
 })
 
 // If the planner wants at least this much growth, the blinds go up, even where staying put is
-// nearer.
-const least_growth = 1.12
+// nearer. A step up from one chip is a doubling, so with much less a small game climbs too soon.
+const least_growth = 1.3
 
 // All of a level's forced bets. This is for claims, whose numbers can't overflow.
 spec fn both_blinds(small_blind: Int) -> [Int] { [small_blind, 2 * small_blind] }

@@ -11,10 +11,11 @@ test "a round amount gives way to one that the chips can pay" {
 }
 
 test "the blinds rise when real growth is wanted, though staying put is nearer" {
-  expect next_blind(25, 30.0, 25) == 50
+  expect next_blind(25, 33.0, 25) == 50
 }
 
 test "the blinds hold when little or no growth is wanted" {
+  expect next_blind(25, 30.0, 25) == 25
   expect next_blind(400, 410.0, 100) == 400
   expect next_blind(400, 50.0, 100) == 400
 }

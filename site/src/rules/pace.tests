@@ -107,10 +107,10 @@ test "a game of four to seven ends at most two levels late, or three early" {
 
 // The blinds have so little way to climb that one step decides the game, and they can't fall back.
 test "a game of two or three ends at most two levels late, but can end far too early" {
-  (temper, thirds_lost) = each((Temper.cautious, 1), (Temper.steady, 1), (Temper.reckless, 2))
+  (temper, sixths_lost) = each((Temper.cautious, 1), (Temper.steady, 1), (Temper.reckless, 3))
   nights = endings_of_any_length(each(2, 3), temper)
   expect nights.filter(night => night.lateness > night.level * 2) == []
-  expect nights.filter(night => -night.lateness > night.evening * thirds_lost / 3) == []
+  expect nights.filter(night => -night.lateness > night.evening * sixths_lost / 6) == []
 }
 
 test "two steady players who ask for three hours aren't sent home over a level early" {

@@ -49,7 +49,7 @@ test "the last big blind is a twentieth of all the chips" {
 test "a table that stays full gets steeper levels, and one that empties gets easier ones" {
   expect outline(halfway(8)) == "200 [100] 300 500 800 [500] 1000 1500"
   expect outline(halfway(6)) == "200 [100] 300 400 500 [100] 800 1000"
-  expect outline(halfway(3)) == "200 [100] 200 300 300 [100] 300 400"
+  expect outline(halfway(3)) == "150 [100] 200 200 200 [100] 300 300"
 }
 
 test "in overtime the blinds keep rising, even past their goal" {
