@@ -1,4 +1,4 @@
-import test_tabs { css, open_tab, wait }
+import test_tabs { becomes_true, css, open_tab, wait }
 import ./state/speaker { Speaker }
 import ./views/host { SilentSpeaker, come_back_after, start_game }
 
@@ -22,6 +22,15 @@ test "the keys pause the clock and silence it, and the silence is remembered" {
   tab.press("s")
   tab.reload()
   expect tab.is_visible("Turn sound on")
+}
+
+test "the page fills the screen by its key, and leaves it by its button" {
+  tab = start_game()
+  tab.point_at("Full screen", 5.0, 5.0)  // This needs layout, and so a real browser.
+  tab.press("f")
+  expect becomes_true(5s, () => tab.count(css("html:fullscreen")) == 1)
+  tab.click("Full screen")
+  expect becomes_true(5s, () => tab.count(css("html:fullscreen")) == 0)
 }
 
 test "a key that's held down acts once" {

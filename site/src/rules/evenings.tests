@@ -114,6 +114,13 @@ fn Room.check(self) {
     expect levels[i].starts_at >= levels[i - 1].starts_at + @game.evening.level_length()
   }
 
+  // One player fewer never makes the next level dearer.
+  var emptier = copy @game
+  emptier.knock_out(@game.roster.seats_left()[0], @now)
+  if emptier.coming_levels(@now).first() is some(eased) {
+    expect eased.small_blind <= @game.coming_levels(@now)[0].small_blind
+  }
+
   expect json.try_decode<Game>(json.encode(@game)) == @game
 }
 

@@ -61,6 +61,9 @@ pub type Game {
   claim every pub method except [advance, serve, take_back, finish_exchange, skip_exchange] {
     @phase == old @phase
   }
+  // The plan is steered by who is left and by the finish, which change only when the host says so.
+  claim every method except [knock_out, bring_back] { @roster == old @roster }
+  claim every method except [move_finish] { @evening == old @evening }
   // Chips leave the case, or go out of play, only as a finished exchange says.
   claim every method {
     @bank == old @bank or (old @phase is :exchanging(exchange) and @bank == exchange.finish())
