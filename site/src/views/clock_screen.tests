@@ -1,4 +1,4 @@
-import test_tabs { css, open_blank_tab, open_tab, wait }
+import test_tabs { BrowserTab, css, open_blank_tab, open_tab, wait }
 import ../state/speaker { Speaker }
 import ./host { SilentSpeaker, clock_face, come_back_after, shown, start_game }
 
@@ -38,6 +38,46 @@ test "the clock runs while the page is closed, and a break can be ended early" {
     and tab.attribute(css(".ring"), "stroke-dasharray") == "540 600"
   tab.click("End the break")
   expect clock_face(tab) == "Level 4 | 20:00 | 100 / 200 | Next: 150 / 300"
+}
+
+// Four players who go home at 11:00 AM reach their first break at 9:50.
+fn reach_break() -> BrowserTab {
+  tab = open_tab("/")
+  tab.type("Players", "4")
+  tab.type("Home by", "11:00")
+  tab.click("Start the clock")
+  come_back_after(tab, 50m)
+}
+
+test "ending a break starts the blinds that it showed, even after a pause or a reload" {
+  tab = reach_break()
+  if each(false, true) { tab.click("Pause") }
+  if each(false, true) { tab.reload() }
+  expect clock_face(tab) == "Break | 10:00 | 150 / 300"
+  tab.click("End the break")
+  if each(false, true) { tab.reload() }
+  expect clock_face(tab).starts_with("Level 6 | 10:00 | 150 / 300 |")
+  wait(5s)
+  expect tab.is_visible("9:55")
+}
+
+test "a knockout in a break changes what it shows, and so what ending it starts" {
+  tab = reach_break()
+  tab.click("Knock out Seat 1")
+  expect clock_face(tab) == "Break | 10:00 | 100 / 200"
+  tab.click("End the break")
+  expect clock_face(tab).starts_with("Level 6 | 10:00 | 100 / 200 |")
+}
+
+test "a tab that hasn't heard of a knockout still starts the blinds that it showed" {
+  tab = reach_break()
+  elsewhere = open_tab("/", browser: "elsewhere")
+  elsewhere.store(:local, "tonight", tab.stored(:local, "tonight"))
+  elsewhere.click("Knock out Seat 1")
+  tab.store(:local, "tonight", elsewhere.stored(:local, "tonight"), is_heard: false)
+  expect clock_face(tab) == "Break | 10:00 | 150 / 300"
+  tab.click("End the break")
+  expect clock_face(tab).starts_with("Level 6 | 10:00 | 150 / 300 |") and tab.is_visible("3 of 4")
 }
 
 test "two tabs that both see a level end move on by just one level" {
