@@ -47,7 +47,7 @@ fn Room.take_step(edit self, step: Step) {
     :bring_back(seat) => @game.bring_back(@seat(seat))
     :sooner => @game.move_finish(-15m, @now)
     :later => @game.move_finish(15m, @now)
-    :end_break => @game.end_break(@now)
+    :end_break => @end_break()
     :trade(count) => @trade(count)
     :recount(seat) => @recount(@seat(seat))
     :skip_exchange => @game.skip_exchange(@now)
@@ -73,6 +73,18 @@ fn Room.wait_for_next(edit self) {
     :resting => expect next.follows_break and @game.bank.smallest_chip() == next.smallest_chip
     :exchanging(exchange) =>
       expect next.follows_break and exchange.new_chip().value == next.smallest_chip
+  }
+}
+
+// Ends the break, if there is one, and expects a whole level at the blinds that it was showing.
+fn Room.end_break(edit self) {
+  shown = @game.coming_levels(@now).first() else return
+  was_resting = @game.phase is :resting
+  @game.end_break(shown.small_blind, @now)
+  @game.advance(@now)
+  if was_resting {
+    expect @game.phase is :playing and @game.small_blind() == shown.small_blind
+    expect @game.timer.time_left(@now) == @game.evening.level_length()
   }
 }
 

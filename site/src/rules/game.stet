@@ -297,10 +297,35 @@ spec fn Game.spares_next_level(self, now: Moment) -> Bool {
   @timer.is_paused() or @timer.ends_at >= now
 }
 
-pub fn Game.end_break(edit self, now: Moment) {
-  claim if old @phase is :resting { @timer.runs_until(now) } else { identical(self, old self) }
+// Whether there's a break to end, and a level could follow it at this small blind.
+spec fn Game.can_end_break(self, small_blind: Int) -> Bool {
+  @phase is :resting
+    and not @is_over()
+    and neither_falls(@small_blind(), small_blind)
+    and can_pay_both(small_blind, @bank.smallest_chip())
+}
+
+// Begins the next level at the small blind that the table was shown. Planning it again for the
+// earlier start could give another.
+pub fn Game.end_break(edit self, shown: Int, now: Moment) {
+  claim if (old self).can_end_break(shown) {
+    @phase is :playing
+      and @levels == old @levels + [Level { small_blind: shown, starts_at: now }]
+      and @timer.runs_until(@full_end(@levels.size - 1))
+  } else {
+    identical(self, old self)
+  }
 
   if @phase is :resting { @timer = Timer(now) }
+}
+
+// Whenever the table read the screen, paused or not, `end_break` accepts the blinds that they read.
+pub proof fn a_break_keeps_its_word(game: Game, read_at: Moment) {
+  require game.phase is :resting and not game.is_over() and game.can_make_change()
+
+  claim if game.coming_levels(read_at) returns coming {
+    coming.first() is some(next) and game.can_end_break(next.small_blind)
+  }
 }
 
 pub fn Game.serve(edit self, seat: Size, counts: [Count]) {

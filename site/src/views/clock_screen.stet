@@ -65,8 +65,11 @@ view Controls(game: Game) {
         <Icon name={icons.pause}/>"Pause"
       }
     </button>
-    if game.phase is :resting {
-      <button class="large" on.click={tonight.change((it, now) => it.end_break(now))}>
+    if game.phase is :resting and tonight.coming.first() is some(shown) {
+      <button
+        class="large"
+        on.click={tonight.change((it, now) => it.end_break(shown.small_blind, now))}
+      >
         "End the break"
       </button>
     }
