@@ -43,7 +43,7 @@ pub type Game {
     (old @levels).is_prefix_of(@levels) and @evening.level_minutes == old @evening.level_minutes
   }
   // Only the passing of time ends a level, and only a pause moves its end.
-  claim every pub method except [advance] {
+  claim every pub method except [advance, end_break] {
     @levels == old @levels and (@phase is :playing) == (old @phase is :playing)
   }
   claim every pub method except [advance, pause, resume] {
@@ -58,9 +58,14 @@ pub type Game {
     finish_exchange,
     skip_exchange,
   ] { @timer == old @timer }
-  claim every pub method except [advance, serve, take_back, finish_exchange, skip_exchange] {
-    @phase == old @phase
-  }
+  claim every pub method except [
+    advance,
+    end_break,
+    serve,
+    take_back,
+    finish_exchange,
+    skip_exchange,
+  ] { @phase == old @phase }
   // The plan is steered by who is left and by the finish, which change only when the host says so.
   claim every method except [knock_out, bring_back] { @roster == old @roster }
   claim every method except [move_finish] { @evening == old @evening }
@@ -245,13 +250,19 @@ fn Game.begin_next(edit self) -> Bool {
     @timer = Timer(at + @evening.break_length())
     @levels_since_break = 0
   } else {
-    @levels.push(Level { small_blind: next.small_blind, starts_at: at })
-    @phase = :playing
-    @timer = Timer(at + @evening.level_length())
-    @levels_since_break += 1
+    @begin_level(next.small_blind, at)
   }
 
   true
+}
+
+fn Game.begin_level(edit self, small_blind: Int, at: Moment) {
+  proved require small_blind >= @small_blind() and can_pay(@bank, small_blind)
+
+  @levels.push(Level { small_blind, starts_at: at })
+  @phase = :playing
+  @timer = Timer(at + @evening.level_length())
+  @levels_since_break += 1
 }
 
 fn break_for(bank: Bank, smallest_chip: Value) -> Phase {
@@ -316,7 +327,10 @@ pub fn Game.end_break(edit self, shown: Int, now: Moment) {
     identical(self, old self)
   }
 
-  if @phase is :resting { @timer = Timer(now) }
+  // A tab that has fallen behind may show blinds that can no longer follow.
+  if @phase is :resting and not @is_over() and shown >= @small_blind() and can_pay(@bank, shown) {
+    @begin_level(shown, now)
+  }
 }
 
 // Whenever the table read the screen, paused or not, `end_break` accepts the blinds that they read.

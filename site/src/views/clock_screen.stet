@@ -65,15 +65,15 @@ view Controls(game: Game) {
         <Icon name={icons.pause}/>"Pause"
       }
     </button>
-    if game.phase is :resting and tonight.coming.first() is some(shown) {
-      <button
-        class="large"
-        on.click={tonight.change((it, now) => it.end_break(shown.small_blind, now))}
-      >
-        "End the break"
-      </button>
+    if game.phase is :resting and tonight.coming.first() is some(next) {
+      <button class="large" on.click={end_break(game, next.small_blind)}>"End the break"</button>
     }
   </div>
+}
+
+// Another tab may have gone on to a later break, or another game, which these blinds aren't for.
+fn end_break(shown: Game, small_blind: Int) {
+  tonight.change((it, now) => if it.levels == shown.levels { it.end_break(small_blind, now) })
 }
 
 view Blinds(game: Game) {

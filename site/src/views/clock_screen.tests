@@ -80,6 +80,18 @@ test "a tab that hasn't heard of a knockout still starts the blinds that it show
   expect clock_face(tab).starts_with("Level 6 | 10:00 | 150 / 300 |") and tab.is_visible("3 of 4")
 }
 
+test "a tab that still shows the last game's break can't start its blinds in the next game" {
+  first = reach_break()
+  first.click("Pause")
+  elsewhere = open_tab("/", browser: "elsewhere")
+  elsewhere.click("Rehearse it first")
+  for _ in 0..3 { elsewhere.click("Skip ahead") }
+  first.store(:local, "tonight", elsewhere.stored(:local, "tonight"), is_heard: false)
+  expect clock_face(first) == "Break | 10:00 | 150 / 300"
+  first.click("End the break")
+  expect clock_face(first) == "Break | 10:00 | 100 / 200"
+}
+
 test "two tabs that both see a level end move on by just one level" {
   first = come_back_after(start_game(), 19m)
   second = open_tab("/")
