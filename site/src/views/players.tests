@@ -1,4 +1,4 @@
-import test_tabs { BrowserTab, open_tab }
+import test_tabs { BrowserTab, open_tab, wait }
 import ../state/speaker { Speaker }
 import ./host { SilentSpeaker, clock_face, come_back_after, shown, start_game }
 
@@ -60,4 +60,55 @@ test "a game can end on time, or late" {
   tab = come_back_after(first, length)
   tab.click("Knock out Seat 1")
   expect shown(tab, "h1, .ending") == ["Seat 2 wins", "The last hand was at {ending}."]
+}
+
+const all_but_hal = ["Ada", "Bo", "Cy", "Di", "Ed", "Flo", "Gus"]
+
+test "a win that's undone half an hour later brings back its level, running or paused" {
+  first = come_back_after(start_game(), 95m)
+  is_paused = each(false, true)
+  if is_paused { first.click("Pause") }
+  knock_out(first, all_but_hal)
+  tab = come_back_after(first, 30m)
+  expect shown(tab, ".ending") == ["The last hand was at 10:35 AM, 145 minutes early."]
+
+  tab.click("Undo the last knockout")
+  expect clock_face(tab).starts_with("Level 5 | 15:00 | 150 / 300 |")
+  expect tab.is_visible("Paused") == is_paused and shown(tab, ".figures dd").has("1:00 PM")
+  wait(1m)
+  expect shown(tab, "[role=timer]") == [if is_paused { "15:00" } else { "14:00" }]
+}
+
+test "a win that's undone brings back its break, and the next level comes in full" {
+  first = come_back_after(start_game(), 63m)
+  knock_out(first, all_but_hal)
+  second = come_back_after(first, 30m)
+  second.click("Undo the last knockout")
+  expect clock_face(second).starts_with("Break | 7:00 |")
+  expect shown(second, ".schedule tbody tr > *")[..2] == ["10:40 AM", "4"]
+  expect clock_face(come_back_after(second, 7m)).starts_with("Level 4 | 20:00 |")
+}
+
+test "a win that's undone brings back its exchange, with the swaps that were made" {
+  first = come_back_after(start_game(), 132m)
+  first.type("How many green", "9")
+  first.press("enter")
+  knock_out(first, all_but_hal)
+  tab = come_back_after(first, 30m)
+  tab.click("Undo the last knockout")
+  expect clock_face(tab) == "Break | 8:00" and tab.is_visible("Gus hands in")
+  expect tab.is_visible("Recount Ada")
+}
+
+// An earlier version saved this when two players finished at 9:07 AM, with 3:00 left in level 2.
+const finished_game: [u8] = embed "finished_game.json"
+
+test "a finished game that an earlier version saved still opens, and its win can be undone" {
+  tab = open_tab("/")
+  tab.store(:local, "tonight", finished_game.utf8())
+  later = come_back_after(tab, 20m)
+  expect shown(later, "h1, .ending")
+    == ["Seat 2 wins", "The last hand was at 9:07 AM, 23 minutes early."]
+  later.click("Undo the last knockout")
+  expect clock_face(later).starts_with("Level 2 | 3:00 | 50 / 100 |")
 }
