@@ -13,6 +13,7 @@ type Step =
   | resume
   | knock_out(u8)
   | bring_back(u8)
+  | undone_win(u8)
   | sooner
   | later
   | end_break
@@ -44,7 +45,8 @@ fn Room.take_step(edit self, step: Step) {
     :pause => @game.pause(@now)
     :resume => @game.resume(@now)
     :knock_out(seat) => @game.knock_out(@seat(seat), @now)
-    :bring_back(seat) => @game.bring_back(@seat(seat))
+    :bring_back(seat) => @game.bring_back(@seat(seat), @now)
+    :undone_win(minutes) => @undo_a_win(1m * Int(minutes))
     :sooner => @game.move_finish(-15m, @now)
     :later => @game.move_finish(15m, @now)
     :end_break => @end_break()
@@ -86,6 +88,23 @@ fn Room.end_break(edit self) {
     expect @game.phase is :playing and @game.small_blind() == shown.small_blind
     expect @game.timer.time_left(@now) == @game.evening.level_length()
   }
+}
+
+// Knocks out all but one, and undoes that later. Meanwhile, a stale tab's buttons are pressed.
+fn Room.undo_a_win(edit self, delay: Duration) {
+  if @game.is_over() { return }
+  (before, left) = (copy @game, @game.timer.time_left(@now))
+  losers = before.roster.seats_left()
+  for seat in losers[1..] { @game.knock_out(seat, @now) }
+  @now += delay
+  for step in [Step.resume, :skip_exchange, :pause] { @take_step(step) }
+  @game.finish_exchange(@now)
+  @game.end_break(@game.small_blind(), @now)
+  for seat in reverse losers[1..] { @game.bring_back(seat, @now) }
+  @game.advance(@now)
+
+  expect @game.levels == before.levels and @game.phase == before.phase
+  expect @game.timer.time_left(@now) == left and @game.timer.is_paused() == before.timer.is_paused()
 }
 
 fn Room.seat(self, number: u8) -> Size { Int(number) % @game.bank.players }

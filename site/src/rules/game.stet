@@ -66,6 +66,15 @@ pub type Game {
     finish_exchange,
     skip_exchange,
   ] { @phase == old @phase }
+  // While the results are up, nothing moves the clock, not even a tab that hasn't heard of the win.
+  claim every pub method except [bring_back, serve, take_back] {
+    if (old self).is_over() {
+      @timer == old @timer
+        and @levels == old @levels
+        and @phase == old @phase
+        and @roster == old @roster
+    }
+  }
   // The plan is steered by who is left and by the finish, which change only when the host says so.
   claim every method except [knock_out, bring_back] { @roster == old @roster }
   claim every method except [move_finish] { @evening == old @evening }
@@ -153,6 +162,12 @@ pub fn Game.small_blind(self) -> Int {
 }
 
 pub fn Game.is_over(self) -> Bool { @roster.players_left() == 1 }
+
+fn Game.won_at(self) -> Moment? {
+  claim (result is not none) == @is_over()
+
+  if @is_over() { @roster.knockouts.last()?.at } else { none }
+}
 
 // Levels run out only when someone has won, or the running big blind is all the chips.
 spec fn Game.has_no_more_levels(self) -> Bool {
@@ -290,9 +305,49 @@ pub fn Game.resume(edit self, now: Moment) {
   @timer.resume(now)
 }
 
-pub fn Game.knock_out(edit self, seat: Size, now: Moment) { @roster.knock_out(seat, now) }
+pub fn Game.knock_out(edit self, seat: Size, now: Moment) {
+  claim if @is_over() and not (old self).is_over() { @won_at() == now }
 
-pub fn Game.bring_back(edit self, seat: Size) { @roster.bring_back(seat) }
+  @roster.knock_out(seat, now)
+}
+
+pub fn Game.bring_back(edit self, seat: Size, _now: Moment) {
+  claim if (old self).won_at() is some(won_at) and not @is_over() {
+    @timer.time_left(_now) == (old @timer).time_left(won_at)
+      and @timer.is_paused() == (old @timer).is_paused()
+  } else {
+    @timer == old @timer
+  }
+
+  @roster.bring_back(seat)
+}
+
+// However much later a last knockout is undone, the game is as the table left it.
+pub proof fn an_undone_win_costs_no_time(game: Game, seat: Size, at: Moment, later: Moment) {
+  require not game.is_over()
+
+  spec won = after_knockout(game, seat, at)
+  spec undone = after_bringing_back(won, seat, later)
+  claim if won.is_over() {
+    undone.roster == game.roster
+      and undone.levels == game.levels
+      and undone.phase == game.phase
+      and undone.timer.time_left(later) == game.timer.time_left(at)
+      and undone.timer.is_paused() == game.timer.is_paused()
+  }
+}
+
+spec fn after_knockout(game: Game, seat: Size, now: Moment) -> Game {
+  var after = game
+  after.knock_out(seat, now)
+  after
+}
+
+spec fn after_bringing_back(game: Game, seat: Size, now: Moment) -> Game {
+  var after = game
+  after.bring_back(seat, now)
+  after
+}
 
 pub fn Game.can_move_finish(self, shift: Duration, now: Moment) -> Bool {
   finish = @evening.finish + shift

@@ -16,7 +16,7 @@ pub view Players(roster: Roster) {
             <button
               class="ghost small"
               aria-label="Bring back {name}"
-              on.click={tonight.change((it, _) => it.bring_back(seat))}
+              on.click={tonight.change((it, now) => it.bring_back(seat, now))}
             >
               "Bring back"
             </button>

@@ -24,7 +24,7 @@ pub view ResultsScreen(game: Game, winner: Size) {
         </li>
       }
     </ol>
-    <button class="ghost" on.click={tonight.change((it, _) => it.bring_back(last.seat))}>
+    <button class="ghost" on.click={tonight.change((it, now) => it.bring_back(last.seat, now))}>
       <Icon name={icons.undo_2}/>"Undo the last knockout"
     </button>
   </main>
