@@ -42,11 +42,11 @@ pub type Game {
   claim every method {
     (old @levels).is_prefix_of(@levels) and @evening.level_minutes == old @evening.level_minutes
   }
-  // Only the passing of time ends a level, and only a pause moves its end.
+  // Only the passing of time ends a level, and only a pause or an undone win moves its end.
   claim every pub method except [advance, end_break] {
     @levels == old @levels and (@phase is :playing) == (old @phase is :playing)
   }
-  claim every pub method except [advance, pause, resume] {
+  claim every pub method except [advance, pause, resume, bring_back] {
     if old @phase is :playing { @timer == old @timer }
   }
   // The methods that may end a break or an exchange each claim that the next level loses no time.
@@ -54,6 +54,7 @@ pub type Game {
     advance,
     pause,
     resume,
+    bring_back,
     end_break,
     finish_exchange,
     skip_exchange,
@@ -288,21 +289,23 @@ fn break_for(bank: Bank, smallest_chip: Value) -> Phase {
 
 pub fn Game.pause(edit self, now: Moment) {
   // However long the pause lasts, the time that's left stays as it was.
-  claim @timer.is_paused() and every later: Moment {
-    @timer.time_left(later) == (old @timer).time_left(now) and not @timer.has_run_out(later)
+  claim if not @is_over() {
+    @timer.is_paused() and every later: Moment {
+      @timer.time_left(later) == (old @timer).time_left(now) and not @timer.has_run_out(later)
+    }
   }
 
-  @timer.pause(now)
+  if not @is_over() { @timer.pause(now) }
 }
 
 pub fn Game.resume(edit self, now: Moment) {
-  claim if (old @timer).is_paused() {
+  claim if (old @timer).is_paused() and not @is_over() {
     @timer.runs_until(now + (old @timer).time_left(now))
   } else {
     @timer == old @timer
   }
 
-  @timer.resume(now)
+  if not @is_over() { @timer.resume(now) }
 }
 
 pub fn Game.knock_out(edit self, seat: Size, now: Moment) {
@@ -311,15 +314,20 @@ pub fn Game.knock_out(edit self, seat: Size, now: Moment) {
   @roster.knock_out(seat, now)
 }
 
-pub fn Game.bring_back(edit self, seat: Size, _now: Moment) {
-  claim if (old self).won_at() is some(won_at) and not @is_over() {
-    @timer.time_left(_now) == (old @timer).time_left(won_at)
-      and @timer.is_paused() == (old @timer).is_paused()
+pub fn Game.bring_back(edit self, seat: Size, now: Moment) {
+  claim if (old self).won_at() is some(won_at) and not @is_over() and not (old @timer).is_paused() {
+    @timer.runs_until(now + (old @timer).time_left(won_at))
   } else {
     @timer == old @timer
   }
 
+  won = @won_at()
   @roster.bring_back(seat)
+
+  // Nobody played while the results were up, so that time is given back as a pause's is.
+  if won is some(at) and not @is_over() and not @timer.is_paused() {
+    @timer = Timer(now + @timer.time_left(at))
+  }
 }
 
 // However much later a last knockout is undone, the game is as the table left it.
@@ -332,8 +340,11 @@ pub proof fn an_undone_win_costs_no_time(game: Game, seat: Size, at: Moment, lat
     undone.roster == game.roster
       and undone.levels == game.levels
       and undone.phase == game.phase
-      and undone.timer.time_left(later) == game.timer.time_left(at)
-      and undone.timer.is_paused() == game.timer.is_paused()
+      and if game.timer.is_paused() {
+        undone.timer == game.timer
+      } else {
+        undone.timer.runs_until(later + game.timer.time_left(at))
+      }
   }
 }
 
@@ -442,13 +453,15 @@ pub fn Game.waiting_seats(self) -> List<Size> {
 pub fn Game.finish_exchange(edit self, now: Moment) {
   // Nobody is left holding chips that have lost their value before they could trade them.
   claim if not (old self).waiting_seats().is_empty() { identical(self, old self) }
-  claim if old @phase is :exchanging(exchange) and (old self).waiting_seats().is_empty() {
+  claim if old @phase is :exchanging(exchange)
+      and (old self).waiting_seats().is_empty()
+      and not @is_over() {
     @phase is :resting and @bank == exchange.finish()
   }
 
   claim identical(self, old self) or @spares_next_level(now)
 
-  if @waiting_seats().is_empty() and @phase is :exchanging(exchange) {
+  if not @is_over() and @waiting_seats().is_empty() and @phase is :exchanging(exchange) {
     bank = exchange.finish()
     @rest(now)
     @bank = bank
@@ -460,7 +473,7 @@ pub fn Game.skip_exchange(edit self, now: Moment) {
   claim @bank == old @bank
   claim identical(self, old self) or @spares_next_level(now)
 
-  if @phase is :exchanging(exchange) and not exchange.has_begun() { @rest(now) }
+  if not @is_over() and @phase is :exchanging(exchange) and not exchange.has_begun() { @rest(now) }
 }
 
 // If an exchange outlasted its break, the next level begins now, so that it isn't cut short.
