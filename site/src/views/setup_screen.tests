@@ -1,7 +1,7 @@
 import test_tabs { BrowserTab, css, open_tab, role, wait }
 import ../rules/chips { Color }
 import ../state/speaker { Speaker }
-import ./host { SilentSpeaker, come_back_after }
+import ./host { SilentSpeaker, come_back_after, shown }
 
 with test_tabs, Speaker = SilentSpeaker {}
 
@@ -135,4 +135,35 @@ test "the host is told if her case can't pay for any exchange" {
   tab.type("Count of blue", "8")
   expect tab.has_text(css(".bare"), "the white 1s will stay in play all evening.")
   expect not tab.has_text(css(".schedule"), "Retire")
+}
+
+const late_warning =
+  "This game is likely to run late. Choose shorter levels or a later time to go home."
+
+fn last_blinds(tab: BrowserTab) -> Text? { shown(tab, ".schedule tbody tr > *").last() }
+
+test "the host is warned of a finish that's out of reach, and can still start" {
+  tab = open_tab("/")
+  tab.type("Home by", "11:00")
+  tab.type("Levels", "20 min")
+  expect last_blinds(tab) == "600 / 1,200" and not tab.is_visible(late_warning)
+  tab.type("Levels", "30 min")
+  expect tab.is_visible("Give each player 3,000") and last_blinds(tab) == "200 / 400"
+  expect tab.is_visible(late_warning)
+
+  tab.click(each("Start the clock", "Rehearse it first"))
+  expect tab.is_visible("Level 1") and not tab.is_visible(late_warning)
+  expect tab.is_visible("3,000") and last_blinds(tab) == "200 / 400"
+}
+
+test "a table of exactly 40 of the last big blinds gets no warning" {
+  tab = open_tab("/")
+  tab.click("300 set")
+  tab.type("Players", "4")
+  tab.type("Home by", "10:00")
+  tab.type("Levels", "20 min")
+  expect tab.is_visible("Give each player 400") and last_blinds(tab) == "20 / 40"
+  expect not tab.is_visible(late_warning)
+  tab.type("Levels", "30 min")
+  expect last_blinds(tab) == "10 / 20" and tab.is_visible(late_warning)
 }
