@@ -1,5 +1,8 @@
 import test_tabs { BrowserTab, css, open_tab, role, wait }
 import ../rules/chips { Color }
+import ../rules/form { whole_number }
+import ../rules/presets { Preset }
+import ../rules/timetable
 import ../state/speaker { Speaker }
 import ./host { SilentSpeaker, come_back_after, shown }
 
@@ -166,4 +169,30 @@ test "a table of exactly 40 of the last big blinds gets no warning" {
   expect not tab.is_visible(late_warning)
   tab.type("Levels", "30 min")
   expect last_blinds(tab) == "10 / 20" and tab.is_visible(late_warning)
+}
+
+type TableSize = Int where 2 <= it <= 24
+type HalfHours = Int where 2 <= it <= 12
+
+// The figure that a text ends with, such as the big blind of "600 / 1,200".
+fn last_figure(text: Str?) -> Int {
+  whole_number(text?.cut_last(' ').1 else "") else panic("the text ends with a figure")
+}
+
+test "for any form, the warning shows just when the stacks exceed 40 of the last big blinds" (
+  preset: Preset,
+  players: TableSize,
+  length: HalfHours,
+) {
+  set_time_limit(3m)
+  tab = open_tab("/")
+  tab.click(preset.label)
+  tab.type("Players", "{players}")
+  tab.type("Home by", "{(9 + length / 2).zero_pad(2)}:{(length % 2 * 30).zero_pad(2)}")
+  stack_worth = last_figure(tab.texts(css("h2")).first_where(text => text.starts_with("Give each")))
+  for levels in timetable.level_choices.map(minutes => "{minutes} min") + ["Auto"] {
+    tab.type("Levels", levels)
+    expect tab.is_visible(late_warning)
+      == (players * stack_worth > 40 * last_figure(last_blinds(tab)))
+  }
 }
