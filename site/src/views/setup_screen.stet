@@ -4,6 +4,7 @@ import ../rules/chips
 import ../rules/deal
 import ../rules/form { Form }
 import ../rules/game { Game }
+import ../rules/pace
 import ../state/setup
 import ../state/tonight
 import ./case_form { CaseForm }
@@ -69,6 +70,12 @@ view StartingStack(game: Game) {
     if game.bank.is_too_bare_to_exchange() {
       <p class="bare muted">
         "That leaves too few chips in the case for an exchange, so the {chips_name(game.bank.stocks[0])} will stay in play all evening."
+      </p>
+    }
+    if game.opening.levels.last() is some(last)
+        and pace.is_likely_to_run_late(game.bank.worth(), last.small_blind) {
+      <p class="late" role="alert">
+        "This game is likely to run late. Choose shorter levels or a later time to go home."
       </p>
     }
     <div class="row start">

@@ -183,16 +183,17 @@ test "for any form, the warning shows just when the stacks exceed 40 of the last
   preset: Preset,
   players: TableSize,
   length: HalfHours,
+  levels: u8,
 ) {
   set_time_limit(3m)
   tab = open_tab("/")
   tab.click(preset.label)
   tab.type("Players", "{players}")
   tab.type("Home by", "{(9 + length / 2).zero_pad(2)}:{(length % 2 * 30).zero_pad(2)}")
+  choices = timetable.level_choices.map(minutes => "{minutes} min") + ["Auto"]
+  tab.type("Levels", choices[Int(levels) % choices.size])
+
   stack_worth = last_figure(tab.texts(css("h2")).first_where(text => text.starts_with("Give each")))
-  for levels in timetable.level_choices.map(minutes => "{minutes} min") + ["Auto"] {
-    tab.type("Levels", levels)
-    expect tab.is_visible(late_warning)
-      == (players * stack_worth > 40 * last_figure(last_blinds(tab)))
-  }
+  last_big_blind = last_figure(last_blinds(tab))
+  expect tab.is_visible(late_warning) == (players * stack_worth > 40 * last_big_blind)
 }
