@@ -133,3 +133,20 @@ test "a question that was left open in one tab can't undo a later swap" {
   expect shown(first, ".totals")
     == ["The case has 81 black left. Rounding has added 0 to the table."]
 }
+
+// Expects the rounding below the count and above the button, and returns the height of all three.
+fn height_of_turn(tab: BrowserTab) -> F64 {
+  count = tab.bounding_box(css(".count"))
+  rounding = tab.bounding_box(css(".sum"))
+  button = tab.bounding_box(css(".turn button"))
+  expect count.y + count.height <= rounding.y and rounding.y + rounding.height <= button.y
+  button.y + button.height - count.y
+}
+
+test "on a phone, the rounding comes between the count and the button, within 400 pixels" {
+  tab = reach_exchange()
+  tab.resize(390, 800)
+  tab.type("How many green", "9")
+  expect shown(tab, ".sum") == ["225 becomes 300, rounded up by 75"]
+  expect tab.is_visible("Hand over 3 black") and height_of_turn(tab) <= 400.0
+}
