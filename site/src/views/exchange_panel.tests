@@ -150,3 +150,41 @@ test "on a phone, the rounding comes between the count and the button, within 40
   expect shown(tab, ".sum") == ["225 becomes 300, rounded up by 75"]
   expect tab.is_visible("Hand over 3 black") and height_of_turn(tab) <= 400.0
 }
+
+// Thirty players with a huge case, whose swaps can have the tallest piles and the longest figures.
+fn reach_large_exchange(scale: Int) -> BrowserTab {
+  tab = open_tab("/")
+  tab.type("Players", "30")
+  for (color, value) in [
+    ("green", 25), ("black", 100), ("purple", 500), ("yellow", 1000), ("orange", 5000),
+  ] {
+    tab.type("Value of {color}", "{value * scale}")
+    tab.type("Count of {color}", "9999")
+  }
+
+  tab.click("Rehearse it first")
+  while not tab.is_visible("How many green") { tab.click("Skip ahead") }
+  tab
+}
+
+test "on a phone, a swap of any size has its rounding in sight above its button" {
+  set_time_limit(3m)
+  tab = reach_large_exchange(each(1, 199))
+  for width in [360, 390, 430] {
+    tab.resize(width, 800)
+    for count in [0, 1, 4, 39, 41, 81, 121, 161, 201, 239] {
+      tab.type("How many green", "{count}")
+      expect height_of_turn(tab) <= 400.0 and not tab.overflows_horizontally(css("html"))
+    }
+  }
+}
+
+test "at any width, the rounding is above the button or beside it" {
+  tab = reach_exchange()
+  tab.type("How many green", "9")
+  for width in 320..=1280 by 40 {
+    tab.resize(width, 800)
+    (quote, button) = (tab.bounding_box(css(".receives")), tab.bounding_box(css(".turn button")))
+    expect quote.y < button.y and not quote.overlaps(button)
+  }
+}
