@@ -32,13 +32,6 @@ pub view Turn(exchange: Exchange, seat: Size, name: Str) {
           />
         </label>
       }
-      <button class="primary large" disabled={@quote is none}>
-        if @quote is some(swap) and swap.received.count > 0 {
-          "Hand over {pile_text(swap.received)}"
-        } else {
-          "Next player"
-        }
-      </button>
     </div>
     <div class="receives" role="status">
       if @quote is some(swap) {
@@ -51,6 +44,13 @@ pub view Turn(exchange: Exchange, seat: Size, name: Str) {
         <p class="muted">"Type how many {name} has, or 0 for none."</p>
       }
     </div>
+    <button class="primary large" disabled={@quote is none}>
+      if @quote is some(swap) and swap.received.count > 0 {
+        "Hand over {pile_text(swap.received)}"
+      } else {
+        "Next player"
+      }
+    </button>
   </form>
 }
 
