@@ -2,6 +2,7 @@ import widgets/dialog
 import widgets/shortcuts { Command }
 import widgets/toasts
 import ./state/device
+import ./state/display { BrowserDisplay, Display }
 import ./state/speaker { BrowserSpeaker, Speaker }
 import ./state/tonight
 import ./views/clock_screen { ClockScreen }
@@ -9,7 +10,7 @@ import ./views/results_screen { ResultsScreen }
 import ./views/setup_screen { SetupScreen }
 import ./views/top_bar { TopBar }
 
-with Speaker = BrowserSpeaker {}
+with Speaker = BrowserSpeaker {}, Display = BrowserDisplay {}
 
 type Shortcut = pause | sound | full_screen
 

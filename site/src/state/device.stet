@@ -1,6 +1,7 @@
 // Makes the device into a wall clock: it chimes, stays awake and can fill the screen.
 import browser
 import storage
+import ./display { Display }
 import ./speaker { Chime, Speaker }
 import ./tonight
 
@@ -30,22 +31,14 @@ task chime_on_cue {
   if @has_sound and @cue is some((chime, _)) { Speaker.play(chime) }
 }
 
-var wake_lock: WakeLockSentinel? = none
-
-// A browser drops the lock whenever the page is hidden, and may refuse it, as on a low battery. The
-// clock keeps time either way.
+// A browser lets the screen sleep whenever the page is hidden, so this asks again as it's shown.
+// The clock keeps time whatever the answer is.
 task stay_awake {
   restart on tonight.is_game_on
 
-  if @wake_lock.take() is some(lock) {
-    await lock.release() catch _ {}
-  }
-
-  while tonight.is_game_on and window.supports("WakeLock") {
-    if Window.is_visible() {
-      @wake_lock = (await navigator.wake_lock.request()) catch _ { none }
-    }
-
+  _ = await Display.let_sleep()
+  while tonight.is_game_on {
+    if Window.is_visible() { _ = await Display.keep_awake() }
     await Window.wait_for(["visibilitychange"])
   }
 }
