@@ -73,6 +73,12 @@ test "a saved game that an earlier version dealt 10s and 25s still loads, and pl
   var game = json.try_decode<Game>(saved) else panic("it should load")
   game.advance(minute(20))
   expect game.small_blind() == 20
+
+  game.advance(minute(60))
+  shown = game.coming_levels(minute(60))[0].small_blind
+  expect game.phase is :resting
+  game.end_break(shown, minute(60))
+  expect game.phase is :playing and game.small_blind() == shown
 }
 
 test "the finish can't be moved into the past, or beyond the longest evening" {
