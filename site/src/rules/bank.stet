@@ -1,7 +1,7 @@
 // Keeps count of the colors that are in play: how many of each are on the table, and how many are
 // still in the case.
 import json { Json }
-import ./chips { Color, Count, Pile, Value }
+import ./chips { Color, Count, Pile, Value, exact_worth }
 
 pub const max_players = 30
 
@@ -14,7 +14,7 @@ pub fn Stock.in_case(self) -> Count { @owned - @on_table }
 
 pub fn Stock.pile(self, count: Count) -> Pile { Pile { color: @color, value: @value, count } }
 
-// A color that was never dealt, or has been retired, has no stock here.
+// A color that has never left the case, or has been retired, has no stock here.
 pub type Bank { pub readonly stocks: List<Stock>, pub readonly players: PlayerCount }
   claim 1 <= @stocks.size <= chips.max_colors
   claim every i in 1..@stocks.size { @stocks[i - 1].value < @stocks[i].value }
@@ -106,4 +106,53 @@ pub fn Bank.forecast(self, colors: Size) -> Bank {
   proved require @can_retire(colors)
 
   @after_retiring(colors, @most_needed(colors))
+}
+
+// How many chips of this value the players have.
+pub spec fn Bank.chips_out(self, value: Int) -> Int {
+  @stocks.sum(stock => if stock.value == value { stock.on_table } else { 0 })
+}
+
+// Whether the case owns just as many of this color as a bank, or one of its spare piles, says.
+pub spec fn is_owned(stock: Stock, bank: Bank, spare: [Pile]) -> Bool {
+  spare.has(stock.pile(stock.owned))
+    or any was in bank.stocks { was.pile(was.owned) == stock.pile(stock.owned) }
+}
+
+// Returns the bank once a pile has gone from the case to the table, or none if the case hasn't got
+// it. A color that isn't in play has to be one of the `spare` piles, which are still whole.
+pub fn Bank.after_paying(self, pile: Pile, spare: [Pile]) -> Bank? {
+  claim if result is some(after) {
+    after.players == @players
+      and exact_worth(after.on_table()) == exact_worth(@on_table()) + pile.value * pile.count
+  }
+
+  claim if result is some(after) {
+    every stock in after.stocks { is_owned(stock, self, spare) }
+  }
+
+  claim if result is some(after) {
+    every value: Int {
+      after.chips_out(value) == @chips_out(value) + if value == pile.value { pile.count } else { 0 }
+    }
+  }
+
+  var stocks = copy @stocks
+  position = stocks.find_where(stock => stock.value >= pile.value) else stocks.size
+  if position < stocks.size and stocks[position].value == pile.value {
+    if stocks[position].color != pile.color or pile.count > stocks[position].in_case() {
+      return none
+    }
+
+    stocks[position].on_table += pile.count
+  } else {
+    whole = try spare.first_where(other => other.color == pile.color and other.value == pile.value)
+    if not (1 <= pile.count <= whole.count) { return none }
+    stocks.insert(
+      position,
+      Stock { color: pile.color, value: pile.value, owned: whole.count, on_table: pile.count },
+    )
+  }
+
+  Bank.of(stocks, @players)
 }
