@@ -148,10 +148,12 @@ pub fn Bank.after_paying(self, pile: Pile, spare: [Pile]) -> Bank? {
   } else {
     whole = try spare.first_where(other => other.color == pile.color and other.value == pile.value)
     if not (1 <= pile.count <= whole.count) { return none }
-    stocks.insert(
-      position,
-      Stock { color: pile.color, value: pile.value, owned: whole.count, on_table: pile.count },
-    )
+    stocks.insert(position, Stock {
+      color: pile.color,
+      value: pile.value,
+      owned: whole.count,
+      on_table: pile.count,
+    })
   }
 
   Bank.of(stocks, @players)

@@ -4,6 +4,7 @@ import unicode
 import ./bank { Bank, PlayerCount }
 import ./chips { Color, Count, Pile, Piles, Value }
 import ./deal
+import ./entries { LastLevel, Terms }
 import ./game
 import ./timetable { Evening, Minutes }
 
@@ -22,6 +23,7 @@ pub data Form is Json {
   planned_at: Moment = Moment.epoch(),
   level_minutes: Minutes? = none,
   break_minutes: Minutes = 10,
+  entries_through: LastLevel? = none,
 }
 
 // What the host has to put right before the game can start.
@@ -75,6 +77,11 @@ pub fn Form.bank(self) -> Bank fails Problem {
   deal.deal(case, players, @length_from(@planned_at)) else fail Problem {
     advice: "There aren't enough small chips for {players} players. Add some, or {better_values(case)}.",
   }
+}
+
+// Returns none if there are to be no rebuys or late arrivals.
+pub fn Form.entry_terms(self, dealt: Bank) -> Terms? fails Problem {
+  Terms(try @entries_through, @case(), dealt)
 }
 
 // How a case that's too small might be made to go round by changing what its colors are worth.

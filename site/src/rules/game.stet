@@ -3,6 +3,7 @@ import json { Json }
 import ./bank { Bank, Stock, can_break_any_chip }
 import ./blinds { can_pay_both, neither_falls }
 import ./chips { Count, Value }
+import ./entries { Terms }
 import ./exchange { Exchange, Swap }
 import ./plan { PlannedLevel, Standing }
 import ./roster { Roster }
@@ -31,6 +32,8 @@ pub type Game {
   pub readonly timer: Timer,
   pub readonly phase: Phase = :playing,
   levels_since_break: Int = 1,
+  // This is none in a game that has no rebuys or late arrivals.
+  pub readonly entry_terms: Terms? = none,
 }
   claim not @levels.is_empty() and @roster.names.size == @bank.players
   claim if @phase is :exchanging(exchange) { exchange.bank == @bank }
@@ -42,6 +45,7 @@ pub type Game {
   claim every method {
     (old @levels).is_prefix_of(@levels) and @evening.level_minutes == old @evening.level_minutes
   }
+  claim every method { @entry_terms == old @entry_terms }
   // Only the passing of time ends a level, and only a pause or an undone win moves its end.
   claim every pub method except [advance, end_break] {
     @levels == old @levels and (@phase is :playing) == (old @phase is :playing)
@@ -136,11 +140,11 @@ spec fn Game.full_end(self, level: Size) -> Moment {
   @levels[level].starts_at + 1m * @evening.level_minutes
 }
 
-pub fn Game.new(bank: Bank, names: [Text], evening: Evening) -> Game {
+pub fn Game.new(bank: Bank, names: [Text], evening: Evening, entry_terms: Terms? = none) -> Game {
   require names.size == bank.players
   claim result.bank == bank and result.evening == evening and result.phase is :playing
   claim result.levels == [Level { small_blind: bank.stocks[0].value, starts_at: evening.start }]
-  claim result.timer.runs_until(result.full_end(0))
+  claim result.timer.runs_until(result.full_end(0)) and result.entry_terms == entry_terms
 
   var game = Game {
     bank,
@@ -149,6 +153,7 @@ pub fn Game.new(bank: Bank, names: [Text], evening: Evening) -> Game {
     opening: OpeningPlan { evening, levels: [] },
     levels: [Level { small_blind: bank.smallest_chip(), starts_at: evening.start }],
     timer: Timer(evening.start + evening.level_length()),
+    entry_terms,
   }
 
   game.opening.levels = game.all_levels(evening.start)

@@ -65,7 +65,8 @@ pub fn change(make_change: pure fn(edit Game, Moment)) {
 // Starts a game with the stacks that the host was shown, since she has already counted them out.
 pub fn start(preview: Game, is_rehearsal: Bool = false) {
   catch_up()
-  started = Game(preview.bank, preview.roster.names, Evening { ..preview.evening, start: @now })
+  evening = Evening { ..preview.evening, start: @now }
+  started = Game(preview.bank, preview.roster.names, evening, entry_terms: preview.entry_terms)
   @saved.change(it => it.start(started, is_rehearsal))
 }
 

@@ -1,6 +1,7 @@
 // The part of the form that says who is playing, and until when.
 import locale
 import time { TimeOfDay }
+import ../rules/entries
 import ../rules/timetable
 import ../state/setup
 
@@ -44,6 +45,18 @@ pub view EveningForm() {
         </select>
       </label>
     </div>
+    <label>
+      "Rebuys and late arrivals"
+      <select
+        value={setup.form.entries_through}
+        on.change={setup.change(it => it.entries_through = value)}
+      >
+        <option value="">"None"</option>
+        for level in 1..=entries.latest_level {
+          <option value="{level}">"Through level {level}"</option>
+        }
+      </select>
+    </label>
     <label>
       "Names, if you like"
       <textarea

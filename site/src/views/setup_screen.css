@@ -12,6 +12,7 @@ hgroup p { max-width: 46rem; margin-top: 0.5rem; color: #cfe0d5; font-size: 1.05
   --muted-foreground: #d5e6db;
 }
 
+.stacks-left { text-align: center; }
 .late { color: var(--steeper); text-align: center; }
 .start { justify-content: center; }
 .start button { flex: 0 1 14rem; }

@@ -1,7 +1,9 @@
 // The first screen, which shows what the form would deal as it's filled in.
 import icons { Icon }
+import ../rules/bank { Bank }
 import ../rules/chips
 import ../rules/deal
+import ../rules/entries { Terms, most_stacks_counted }
 import ../rules/form { Form }
 import ../rules/game { Game }
 import ../rules/pace
@@ -16,7 +18,10 @@ import ./words { chips_name }
 type Preview = ready(Game) | blocked(advice: Text)
 
 fn preview_of(form: Form, start: Moment) -> Preview {
-  game = Game(form.bank(), form.player_names(), form.evening(start)) catch problem {
+  game = {
+    dealt = form.bank()
+    Game(dealt, form.player_names(), form.evening(start), entry_terms: form.entry_terms(dealt))
+  } catch problem {
     return :blocked(problem.advice)
   }
 
@@ -67,6 +72,7 @@ view StartingStack(game: Game) {
       <p class="muted">"{deal.opening_depth(game.bank)} big blinds"</p>
     </header>
     <div class="felt"><Piles piles={stack} label="Starting stack"/></div>
+    if game.entry_terms is some(terms) { <StacksLeft terms={terms} dealt={game.bank}/> }
     if game.bank.is_too_bare_to_exchange() {
       <p class="bare muted">
         "That leaves too few chips in the case for an exchange, so the {chips_name(game.bank.stocks[0])} will stay in play all evening."
@@ -87,4 +93,13 @@ view StartingStack(game: Game) {
       </button>
     </div>
   </section>
+}
+
+view StacksLeft(terms: Terms, dealt: Bank) {
+  count = terms.stacks_left(dealt)
+  at_least = if count == most_stacks_counted { "at least " } else { "" }
+
+  <p class="stacks-left">
+    "Enough left for {at_least}{count.with_noun("more stack", "more stacks")}"
+  </p>
 }

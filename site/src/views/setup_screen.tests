@@ -140,6 +140,51 @@ test "the host is told if her case can't pay for any exchange" {
   expect not tab.has_text(css(".schedule"), "Retire")
 }
 
+test "allowing entries changes neither the stacks nor the plan, and is remembered" {
+  tab = open_tab("/")
+  plan = shown(tab, ".schedule tbody tr")
+  expect tab.value("Rebuys and late arrivals") == "" and shown(tab, ".stacks-left") == []
+  tab.type("Rebuys and late arrivals", each("Through level 1", "Through level 12"))
+  tab.reload()
+  expect stack(tab) == ["8 green", "8 black", "8 purple"]
+  expect shown(tab, ".schedule tbody tr") == plan
+  expect shown(tab, ".stacks-left") == ["Enough left for at least 30 more stacks"]
+  tab.type("Rebuys and late arrivals", "None")
+  expect shown(tab, ".stacks-left") == []
+}
+
+test "the host is told how many more stacks her case could pay" {
+  tab = open_tab("/")
+  tab.click("200 set")
+  tab.type("Rebuys and late arrivals", "Through level 3")
+  expect tab.is_visible("Give each player 150") and tab.is_visible("Enough left for 2 more stacks")
+}
+
+test "stacks are counted exactly until there are 30" {
+  tab = open_tab("/")
+  for color in ["black", "purple", "yellow", "orange"] { tab.click("Remove {color}") }
+  tab.type("Players", "2")
+  tab.type("Home by", "10:00")
+  tab.type("Rebuys and late arrivals", "Through level 3")
+  (greens, enough) = each(
+    (179, "0 more stacks"),
+    (180, "1 more stack"),
+    (1919, "29 more stacks"),
+    (1920, "at least 30 more stacks"),
+  )
+
+  tab.type("Count of green", "{greens}")
+  expect stack(tab) == ["60 green"] and shown(tab, ".stacks-left") == ["Enough left for {enough}"]
+}
+
+test "a form that an earlier version saved allows no entries" {
+  tab = open_tab("/")
+  row = `{"color":"red","value":"5","count":"999"}`
+  tab.store(:local, "setup", `{"rows":[` + row + `],"players":"5","break_minutes":15}`)
+  tab.reload()
+  expect tab.value("Players") == "5" and tab.value("Rebuys and late arrivals") == ""
+}
+
 const late_warning =
   "This game is likely to run late. Choose shorter levels or a later time to go home."
 
