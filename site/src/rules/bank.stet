@@ -81,10 +81,12 @@ pub fn Bank.can_offer_exchange(self, colors: Size) -> Bool {
   @can_retire(colors) and @makes_change(retired: colors)
 }
 
-// Whether there's a small color to retire, but no way to pay for it.
-pub fn Bank.is_too_bare_to_exchange(self) -> Bool {
-  @stocks.size > 1 and every colors in 1..@stocks.size { not @can_offer_exchange(colors) }
+pub fn Bank.has_an_exchange(self) -> Bool {
+  any colors in 1..@stocks.size { @can_offer_exchange(colors) }
 }
+
+// Whether there's a small color to retire, but no way to pay for it.
+pub fn Bank.is_too_bare_to_exchange(self) -> Bool { @stocks.size > 1 and not @has_an_exchange() }
 
 // Returns the bank once the smallest colors have been bought with `handed_out` chips of the next.
 pub fn Bank.after_retiring(self, colors: Size, handed_out: Int) -> Bank {
@@ -106,6 +108,11 @@ pub fn Bank.forecast(self, colors: Size) -> Bank {
   proved require @can_retire(colors)
 
   @after_retiring(colors, @most_needed(colors))
+}
+
+// Returns none if every seat is taken.
+pub fn Bank.with_another_seat(self) -> Bank? {
+  Bank { ..self, players: try PlayerCount.of(@players + 1) }
 }
 
 // How many chips of this value the players have.

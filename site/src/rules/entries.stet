@@ -1,4 +1,5 @@
 // An entry is a rebuy or a late arrival. This works out the stack that the case can give one.
+// When one can be made, and by whom, is left to game.stet.
 import json { Json }
 import ./bank { Bank, can_break_any_chip, is_owned }
 import ./chips { Pile, Piles, exact_worth }
@@ -32,6 +33,32 @@ pub fn Terms.new(last_level: LastLevel, case: Piles, dealt: Bank) -> Terms {
 
   Terms { last_level, stack_worth: chips.worth(deal.starting_stack(dealt)), spare }
 }
+
+pub type Entrant = rebuy(seat: Size) | late_arrival(name: Text)
+
+// An entry as the host is shown it. Nothing counts until she hands it over.
+pub data Offer {
+  entrant: Entrant,
+  name: Text,
+  stack: List<Pile>,
+  rounding: Int,
+  // An exchange is possible now, and wouldn't be afterward.
+  ends_exchanges: Bool,
+  // These two tell it from an offer of the same chips in a later game, or for a later rebuy.
+  game_start: Moment,
+  earlier_rebuys: Int,
+}
+
+// Why an entry can't be made.
+pub type Refusal =
+  | closed
+  | exchanging
+  | game_over
+  | not_out
+  | table_full
+  | name_taken
+  | case_short
+  | outdated
 
 // A stack, and the bank once it has left the case.
 pub data Payout { stack: List<Pile>, rounding: Int, bank: Bank }

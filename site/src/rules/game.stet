@@ -3,7 +3,7 @@ import json { Json }
 import ./bank { Bank, Stock, can_break_any_chip }
 import ./blinds { can_pay_both, neither_falls }
 import ./chips { Count, Value }
-import ./entries { Terms }
+import ./entries { Entrant, Offer, Refusal, Terms }
 import ./exchange { Exchange, Swap }
 import ./plan { PlannedLevel, Standing }
 import ./roster { Roster }
@@ -46,11 +46,12 @@ pub type Game {
     (old @levels).is_prefix_of(@levels) and @evening.level_minutes == old @evening.level_minutes
   }
   claim every method { @entry_terms == old @entry_terms }
-  // Only the passing of time ends a level, and only a pause or an undone win moves its end.
+  // Only the passing of time ends a level, and only a pause, an undone win or an entry moves its
+  // end. Each of those claims to keep the time that's left.
   claim every pub method except [advance, end_break] {
     @levels == old @levels and (@phase is :playing) == (old @phase is :playing)
   }
-  claim every pub method except [advance, pause, resume, bring_back] {
+  claim every pub method except [advance, pause, resume, bring_back, enter] {
     if old @phase is :playing { @timer == old @timer }
   }
   // The methods that may end a break or an exchange each claim that the next level loses no time.
@@ -59,6 +60,7 @@ pub type Game {
     pause,
     resume,
     bring_back,
+    enter,
     end_break,
     finish_exchange,
     skip_exchange,
@@ -72,7 +74,7 @@ pub type Game {
     skip_exchange,
   ] { @phase == old @phase }
   // While the results are up, nothing moves the clock, not even a tab that hasn't heard of the win.
-  claim every pub method except [bring_back, serve, take_back] {
+  claim every pub method except [bring_back, enter, serve, take_back] {
     if (old self).is_over() {
       @timer == old @timer
         and @levels == old @levels
@@ -81,10 +83,10 @@ pub type Game {
     }
   }
   // The plan is steered by who is left and by the finish, which change only when the host says so.
-  claim every method except [knock_out, bring_back] { @roster == old @roster }
+  claim every method except [knock_out, bring_back, enter] { @roster == old @roster }
   claim every method except [move_finish] { @evening == old @evening }
-  // Chips leave the case, or go out of play, only as a finished exchange says.
-  claim every method {
+  // Chips leave the case, or go out of play, only as an entry or a finished exchange says.
+  claim every method except [enter] {
     @bank == old @bank or (old @phase is :exchanging(exchange) and @bank == exchange.finish())
   }
   // The deal gives a smallest chip that can make change for the others, and no exchange undoes
@@ -99,7 +101,7 @@ pub type Game {
     }
   }
   // A chip that has left the case is never counted as being there, unless its swap is taken back.
-  claim every pub method except [serve, take_back] { keeps_count(old self, self) }
+  claim every pub method except [serve, take_back, enter] { keeps_count(old self, self) }
 
 pub Game is Json
 
@@ -485,4 +487,119 @@ pub fn Game.skip_exchange(edit self, now: Moment) {
 fn Game.rest(edit self, now: Moment) {
   @phase = :resting
   if @timer.has_run_out(now) { @timer = Timer(now) }
+}
+
+// The time that's left in the level or the break. The clock stands still once someone has won.
+fn Game.time_left(self, now: Moment) -> Duration { @timer.time_left(@won_at() else now) }
+
+// A level is counted as it begins, so this takes in any break after the last level for entries.
+pub fn Game.are_entries_open(self) -> Bool {
+  @entry_terms is some(terms) and @levels.size <= terms.last_level
+}
+
+// Whether the rules let this player in now, if the case can pay.
+spec fn Game.admits(self, entrant: Entrant) -> Bool {
+  @entry_terms is some(terms)
+    and @levels.size <= terms.last_level
+    and @phase is not :exchanging(_)
+    and match entrant {
+      :rebuy(seat) => if @is_over() {
+        @roster.knockouts.last()?.seat == seat
+      } else {
+        any knockout in @roster.knockouts { knockout.seat == seat }
+      }
+      :late_arrival(name) => not @is_over() and @bank.players < 30 and not @roster.has_name(name)
+    }
+}
+
+// Says why this player can't come in now, whatever the case holds.
+pub fn Game.obstacle(self, entrant: Entrant) -> Refusal? {
+  claim (result is none) == @admits(entrant)
+
+  if not @are_entries_open() { return :closed }
+  if @phase is :exchanging(_) { return :exchanging }
+  match entrant {
+    :rebuy(seat) if @roster.place(seat) is none => :not_out
+    :rebuy(seat) if @is_over() and @roster.place(seat) != 2 => :game_over
+    :late_arrival(_) if @is_over() => :game_over
+    :late_arrival(_) if @bank.players == bank.max_players => :table_full
+    :late_arrival(name) if @roster.has_name(name) => :name_taken
+    else => none
+  }
+}
+
+pub fn Game.offer(self, entrant: Entrant) -> Offer fails Refusal { @work_out(entrant).0 }
+
+// Returns the offer, and the bank as it would leave it.
+fn Game.work_out(self, entrant: Entrant) -> (Offer, Bank) fails Refusal {
+  if @obstacle(entrant) is some(refusal) { fail refusal }
+  paid = @entry_terms?.payout(@bank) else fail Refusal.case_short
+  (name, earlier_rebuys, after) = match entrant {
+    :rebuy(seat) => (@roster.names[seat], @roster.rebuy_count(seat), paid.bank)
+    :late_arrival(given) => (given, 0, paid.bank.with_another_seat() else fail Refusal.table_full)
+  }
+
+  offer = Offer {
+    entrant,
+    name,
+    stack: paid.stack,
+    rounding: paid.rounding,
+    ends_exchanges: @bank.has_an_exchange() and not after.has_an_exchange(),
+    game_start: @evening.start,
+    earlier_rebuys,
+  }
+
+  (offer, after)
+}
+
+// Returns the bank as an offer would leave it, so long as the same one would be made now.
+pub fn Game.bank_after(self, shown: Offer) -> Bank fails Refusal {
+  if shown.game_start != @evening.start { fail Refusal.game_over }
+  (offer, after) = @work_out(shown.entrant)
+  if offer != shown { fail Refusal.outdated }
+  after
+}
+
+// Hands over the stack that the host was shown.
+pub fn Game.enter(edit self, shown: Offer, now: Moment) fails Refusal {
+  claim succeeds == ((old self).offer(shown.entrant) returns offer and offer == shown)
+  claim if fails { identical(self, old self) } else { (old self).admits(shown.entrant) }
+  claim @time_left(now) == (old self).time_left(now)
+    and @timer.is_paused() == (old @timer).is_paused()
+  claim if succeeds { @spares_next_level(now) and not @is_over() }
+  claim if succeeds {
+    @entry_terms is some(terms)
+      and terms.is_fair(shown.stack, shown.rounding, @bank.smallest_chip())
+      and terms.has_paid(shown.stack, old @bank, @bank)
+      and @bank.smallest_chip() == (old @bank).smallest_chip()
+  }
+
+  claim if succeeds { has_let_in(shown.entrant, old @roster, @roster) }
+
+  (after, left) = (@bank_after(shown), @time_left(now))
+  @bank = after
+  match shown.entrant {
+    :rebuy(seat) => @roster.rebuy(seat)
+    :late_arrival(name) => @roster.seat(name)
+  }
+
+  @keep_time(left, now)
+}
+
+// The entrant is in, and nobody else's standing has changed.
+spec fn has_let_in(entrant: Entrant, before: Roster, after: Roster) -> Bool {
+  match entrant {
+    :rebuy(seat) => after.names == before.names
+      and after.rebuys == before.rebuys + [seat]
+      and after.knockouts == before.knockouts.filter(knockout => knockout.seat != seat)
+    :late_arrival(name) => after.names == before.names + [name]
+      and after.rebuys == before.rebuys
+      and after.knockouts == before.knockouts
+  }
+}
+
+// Leaves the clock with this much time, whether or not someone has won. If it was waiting at zero
+// for want of chips, the next level then begins now, so that it isn't cut short.
+fn Game.keep_time(edit self, left: Duration, now: Moment) {
+  if not @timer.is_paused() { @timer = Timer((@won_at() else now) + left) }
 }

@@ -1,9 +1,14 @@
 // Who is playing, and the order in which they went out.
 import json { Json }
+import unicode
 
 pub data Knockout is Json { seat: Size, at: Moment }
 
-pub type Roster { pub readonly names: List<Text>, pub readonly knockouts: List<Knockout> = [] }
+pub type Roster {
+  pub readonly names: List<Text>,
+  pub readonly knockouts: List<Knockout> = [],
+  pub readonly rebuys: List<Size> = [],  // This has a player's seat once for each of their rebuys.
+}
   // Someone is always left to win, and nobody goes out twice.
   claim @knockouts.size < @names.size
   claim every knockout in @knockouts { knockout.seat < @names.size }
@@ -36,6 +41,18 @@ pub fn Roster.place(self, seat: Size) -> Int? {
   @names.size - (try @knockouts.find_where(knockout => knockout.seat == seat))
 }
 
+pub fn Roster.rebuy_count(self, seat: Size) -> Int { @rebuys.count(other => other == seat) }
+
+pub fn Roster.has_name(self, name: Str) -> Bool {
+  @names.any(other => unicode.name_key(other) == unicode.name_key(name))
+}
+
+// What a late arrival is called. One who isn't named is known by their seat.
+pub fn Roster.newcomer_name(self, typed: Str) -> Text {
+  name = unicode.trim(typed)
+  if name.is_empty() { "Seat {@names.size + 1}" } else { name }
+}
+
 pub fn Roster.winner(self) -> Size? {
   if @players_left() == 1 { @seats_left().first() } else { none }
 }
@@ -50,3 +67,10 @@ pub fn Roster.bring_back(edit self, seat: Size) {
   position = @knockouts.find_where(knockout => knockout.seat == seat) else return
   _ = @knockouts.remove(position)
 }
+
+pub fn Roster.rebuy(edit self, seat: Size) {
+  @bring_back(seat)
+  @rebuys.push(seat)
+}
+
+pub fn Roster.seat(edit self, name: Str) { @names.push(name) }
