@@ -6,6 +6,7 @@ import ./state/display { BrowserDisplay, Display }
 import ./state/speaker { BrowserSpeaker, Speaker }
 import ./state/tonight
 import ./views/clock_screen { ClockScreen }
+import ./views/entry_dialog { EntryDialog }
 import ./views/results_screen { ResultsScreen }
 import ./views/setup_screen { SetupScreen }
 import ./views/top_bar { TopBar }
@@ -57,6 +58,7 @@ view Page() {
       }
       none => <SetupScreen/>
     }
+    <EntryDialog/>
     <dialog.ConfirmDialog/>
     <toasts.ToastList/>
   </div>

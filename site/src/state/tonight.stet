@@ -1,6 +1,7 @@
 // Tonight's game. It's saved at each change, so it survives a reload and is the same in every tab.
 import json { Json }
 import storage
+import ../rules/entries { Offer }
 import ../rules/game { Game }
 import ../rules/plan { PlannedLevel }
 import ../rules/timetable { Evening }
@@ -60,6 +61,22 @@ pub fn change(make_change: pure fn(edit Game, Moment)) {
   moment = @now
   save_change(it => make_change(edit it, moment))
   catch_up()
+}
+
+// Returns false if the offer is refused. The game that's saved may be newer than this tab's, so
+// it's brought up to this moment first, in case entries have closed.
+pub fn enter(shown: Offer) -> Bool {
+  catch_up()
+  moment = @now
+  has_entered = @saved.change(it => {
+    edit current = it.game else return false
+    current.advance(moment)
+    current.enter(shown, moment) catch _ { return false }
+    true
+  })
+
+  catch_up()
+  has_entered
 }
 
 // Starts a game with the stacks that the host was shown, since she has already counted them out.

@@ -47,4 +47,5 @@
 
 @media (width > 50rem) {
   .desk { grid-template-columns: minmax(0, 1fr) minmax(0, 2fr); }
+  .desk.has-entries { grid-template-columns: minmax(20rem, 1fr) minmax(0, 2fr); }
 }

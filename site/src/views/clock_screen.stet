@@ -24,8 +24,8 @@ pub view ClockScreen(game: Game) {
         <div class="board"><Blinds game={game}/><Figures game={game}/></div>
       }
     </div>
-    <div class="desk">
-      <Players roster={game.roster}/>
+    <div class="desk" class.has-entries={game.entry_terms is not none}>
+      <Players game={game}/>
       <Outlook game={game} now={tonight.now}>
         <div class="row">
           <MoveFinish game={game} shift={-15m} label="Finish 15 min sooner"/>

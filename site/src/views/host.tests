@@ -33,3 +33,26 @@ pub fn shown(tab: BrowserTab, selector: Str) -> List<Text> {
 pub fn clock_face(tab: BrowserTab) -> Text {
   shown(tab, "h1, [role=timer], .blinds, .next").join(" | ")
 }
+
+pub fn start_with_entries(
+  preset: Str = "500 set",
+  players: Int = 8,
+  home_by: Str = "13:00",
+  through: Str = "Through level 3",
+) -> BrowserTab {
+  tab = open_tab("/")
+  tab.click(preset)
+  tab.type("Players", "{players}")
+  tab.type("Home by", home_by)
+  tab.type("Rebuys and late arrivals", through)
+  tab.click("Start the clock")
+  tab
+}
+
+// The players who are left, and their average stack.
+pub fn figures(tab: BrowserTab) -> List<Text> { shown(tab, ".figures dd")[..2] }
+
+// All that's said of a stack that's waiting to be handed over.
+pub fn offered(tab: BrowserTab) -> Text {
+  shown(tab, ".entry h2, .entry .pile-count, .entry p").join(" | ")
+}

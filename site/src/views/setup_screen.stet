@@ -13,7 +13,7 @@ import ./case_form { CaseForm }
 import ./chip { Piles }
 import ./evening_form { EveningForm }
 import ./outlook { Outlook }
-import ./words { chips_name }
+import ./words { no_exchange_warning }
 
 type Preview = ready(Game) | blocked(advice: Text)
 
@@ -74,9 +74,7 @@ view StartingStack(game: Game) {
     <div class="felt"><Piles piles={stack} label="Starting stack"/></div>
     if game.entry_terms is some(terms) { <StacksLeft terms={terms} dealt={game.bank}/> }
     if game.bank.is_too_bare_to_exchange() {
-      <p class="bare muted">
-        "That leaves too few chips in the case for an exchange, so the {chips_name(game.bank.stocks[0])} will stay in play all evening."
-      </p>
+      <p class="bare muted">{no_exchange_warning(game.bank)}</p>
     }
     if game.opening.levels.last() is some(last)
         and pace.is_likely_to_run_late(game.bank.worth(), last.small_blind) {

@@ -1,7 +1,8 @@
-// How blinds, times and places are written.
-import ../rules/bank { Stock }
+// How blinds, times, places and refusals are written.
+import ../rules/bank { Bank, Stock, max_players }
 import ../rules/blinds { big_blind }
 import ../rules/chips { Pile }
+import ../rules/entries { Refusal }
 
 pub fn blinds_text(small_blind: Int) -> Text {
   // A figure that was shortened, as 1,250 to 1.3k, might not be one that the chips can pay.
@@ -41,3 +42,22 @@ pub fn piles_text(piles: [Pile]) -> Text {
 
 // A color and its value, as in "green 25s".
 pub fn chips_name(stock: Stock) -> Text { "{stock.color.name} {stock.value.with_commas()}s" }
+
+pub fn no_exchange_warning(bank: Bank) -> Text {
+  "That leaves too few chips in the case for an exchange, so the {chips_name(bank.stocks[0])} will stay in play all evening."
+}
+
+pub fn rebuys_text(count: Int) -> Text { count.with_noun("rebuy", "rebuys") }
+
+pub fn refusal_text(refusal: Refusal) -> Text {
+  match refusal {
+    :closed => "Entries closed"
+    :exchanging => "No entry can be made until the exchange is finished or put off"
+    :game_over => "That game is over"
+    :not_out => "That player isn't out any more"
+    :table_full => "All {max_players} seats are taken"
+    :name_taken => "That name is taken. Add an initial to tell the players apart."
+    :case_short => "The case can't pay for another stack"
+    :outdated => "The game has changed since these chips were shown. Cancel, and ask again."
+  }
+}

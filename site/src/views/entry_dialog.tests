@@ -1,0 +1,238 @@
+import test_tabs { BrowserTab, css, open_blank_tab, open_tab, wait }
+import ../state/speaker { Speaker }
+import ./host {
+  SilentSpeaker, clock_face, come_back_after, figures, offered, shown, start_with_entries,
+}
+
+with test_tabs, Speaker = SilentSpeaker {}
+
+fn in_play(tab: BrowserTab) -> List<Text> { shown(tab, ".in-play .sr-only") }
+
+test "a rebuy is shown first, and counts once it's handed over" {
+  tab = come_back_after(start_with_entries(), 25m)
+  expect tab.is_visible("Entries open through level 3")
+  tab.click("Knock out Seat 3")
+  tab.click("Rebuy Seat 3")
+  expect offered(tab) == "Give 5,000 to Seat 3 | 5 yellow" and figures(tab) == ["7 of 8", "5,714"]
+
+  tab.double_click("Hand over")
+  if each(false, true) { tab.reload() }
+  expect offered(tab) == "" and figures(tab) == ["8 of 8", "5,625"]
+  expect in_play(tab) == ["green 25", "black 100", "purple 500", "yellow 1000"]
+  expect shown(tab, ".who:has(.rebuys) > *") == ["Seat 3", "1 rebuy"]
+  expect clock_face(tab).starts_with("Level 2 | 15:00 | 50 / 100 |")
+}
+
+test "a game without entries says nothing of them" {
+  tab = start_with_entries(through: "None")
+  tab.click("Knock out Seat 3")
+  for word in ["Rebuy", "Add a player", "Entries"] { expect not tab.screen().contains(word) }
+}
+
+test "neither Cancel, a reload nor Bring back gives any chips" {
+  tab = start_with_entries()
+  tab.click("Knock out Seat 3")
+  tab.click("Rebuy Seat 3")
+  if each(false, true) { tab.reload() } else { tab.click("Cancel") }
+  expect offered(tab) == "" and figures(tab) == ["7 of 8", "5,714"]
+  tab.click("Bring back Seat 3")
+  expect figures(tab) == ["8 of 8", "5,000"] and shown(tab, ".rebuys") == []
+}
+
+test "a late arrival takes the next seat, counts in the places and has a turn in an exchange" {
+  first = come_back_after(start_with_entries(), 25m)
+  first.click("Knock out Seat 3")
+  first.type("Late arrival's name", " Seat 2 ")
+  first.click("Add a player")
+  expect first.is_visible("That name is taken. Add an initial to tell the players apart.")
+  expect offered(first) == ""
+
+  first.type("Late arrival's name", " ")
+  first.click("Add a player")
+  expect offered(first) == "Give 5,000 to Seat 9 | 5 yellow"
+  first.click("Hand over")
+  expect figures(first) == ["8 of 9", "5,625"] and shown(first, ".place") == ["9th"]
+
+  tab = come_back_after(first, 105m)
+  expect tab.is_visible("Retire the green 25s")
+  for _ in 0..7 { trade(tab, "green", "8") }
+  expect tab.is_visible("Seat 9 hands in") and not tab.is_visible("Finish the exchange")
+  trade(tab, "green", "8")
+  expect tab.is_visible("Finish the exchange")
+}
+
+fn trade(tab: BrowserTab, color: Str, count: Str) {
+  tab.type("How many {color}", count)
+  tab.press("enter")
+}
+
+test "typing a name sets off no shortcut, and Enter shows the stack but doesn't hand it over" {
+  tab = start_with_entries()
+  tab.press_in("Late arrival's name", "p")
+  tab.type("Late arrival's name", "Pip")
+  for _ in 0..2 { tab.press("enter") }
+  expect offered(tab) == "Give 5,000 to Pip | 5 yellow" and not tab.is_visible("Paused")
+  tab.click("Hand over")
+  expect tab.is_visible("Knock out Pip") and tab.value("Late arrival's name") == ""
+}
+
+test "nobody can be added to a game of 30, but a player who's out can rebuy" {
+  tab = start_with_entries(players: 30)
+  expect tab.is_disabled("Add a player") and tab.is_visible("All 30 seats are taken")
+  tab.click("Knock out Seat 30")
+  tab.click("Rebuy Seat 30")
+  tab.click("Hand over")
+  expect figures(tab)[0] == "30 of 30"
+}
+
+test "a stack that's still on show when the next level begins can't be handed over" {
+  tab = come_back_after(start_with_entries(), 69m + 55s)
+  tab.click("Knock out Seat 2")
+  tab.click("Rebuy Seat 2")
+  expect not tab.is_disabled("Hand over")
+  wait(5s)
+  expect offered(tab) == "Give 5,000 to Seat 2 | 5 yellow | Entries closed"
+  expect tab.is_disabled("Hand over")
+  tab.click("Cancel")
+  expect shown(tab, ".entries") == ["Entries closed"] and figures(tab) == ["7 of 8", "5,714"]
+  expect not tab.is_visible("Rebuy Seat 2") and not tab.is_visible("Add a player")
+}
+
+test "ending the break closes entries too" {
+  tab = come_back_after(start_with_entries(), 65m)
+  expect tab.is_visible("Entries open through level 3")
+  tab.click("End the break")
+  expect tab.is_visible("Entries closed")
+}
+
+test "the host is warned of a stack that leaves no exchange, and told when the case runs out" {
+  tab = come_back_after(start_with_entries(preset: "200 set"), 25m)
+  for seat in 1..=3 { tab.click("Knock out Seat {seat}") }
+  tab.click("Rebuy Seat 1")
+  expect offered(tab) == "Give 150 to Seat 1 | 6 blue"
+  tab.click("Hand over")
+  expect tab.has_text(css(".schedule"), "Retire")
+
+  tab.click("Rebuy Seat 2")
+  expect offered(tab)
+    == "Give 150 to Seat 2 | 10 red | 4 blue | That leaves too few chips in the case for an exchange, so the white 1s will stay in play all evening."
+  tab.click("Hand over")
+  expect not tab.has_text(css(".schedule"), "Retire")
+
+  tab.click("Rebuy Seat 3")
+  expect tab.is_visible("The case can't pay for another stack") and offered(tab) == ""
+  expect shown(tab, ".out .name") == ["Seat 3"] and figures(tab) == ["7 of 8", "214"]
+}
+
+test "no entry is made during an exchange, and after it a stack is rounded up" {
+  first = come_back_after(
+    start_with_entries(preset: "300 set", players: 16, through: "Through level 7"),
+    25m,
+  )
+  first.click("Add a player")
+  expect offered(first) == "Give 1,195 to Seat 17 | 4 white | 3 red | 1 green | 2 black"
+  first.click("Cancel")
+
+  tab = come_back_after(first, 105m)
+  expect tab.is_visible("Retire the white 5s") and tab.is_disabled("Add a player")
+  expect tab.is_visible("No entry can be made until the exchange is finished or put off")
+  tab.click("Knock out Seat 1")
+  expect tab.is_disabled("Rebuy Seat 1")
+  tab.click("Bring back Seat 1")
+  for _ in 0..16 { trade(tab, "white", "4") }
+  tab.click("Finish the exchange")
+  tab.click("Add a player")
+  expect offered(tab)
+    == "Give 1,200 to Seat 17 | 2 green | 2 black | 1,195 becomes 1,200, rounded up by 5"
+}
+
+test "three chips are too few for a stack" {
+  tab = start_with_entries(home_by: "11:00")
+  tab.click("Knock out Seat 1")
+  tab.click("Rebuy Seat 1")
+  expect offered(tab) == "Give 3,000 to Seat 1 | 2 purple | 2 yellow"
+}
+
+test "one large chip is a stack only once the smaller ones have gone" {
+  tab = start_with_entries(preset: "300 set", players: 10, home_by: "11:00")
+
+  // The first stack of reds takes the ones that would have bought the whites.
+  warned = "20 red | That leaves too few chips in the case for an exchange, so the white 5s will stay in play all evening."
+  for i, chips in ["5 green", "5 green", "5 green", "5 green", warned, "20 red", "1 black"] {
+    tab.click("Add a player")
+    expect offered(tab) == "Give 500 to Seat {11 + i} | {chips}"
+    tab.click("Hand over")
+  }
+}
+
+test "an entry can be made in a paused rehearsal, and leaves its clock alone" {
+  tab = open_tab("/")
+  tab.type("Rebuys and late arrivals", "Through level 2")
+  tab.click("Rehearse it first")
+  tab.click("Skip ahead")
+  wait(5s)
+  is_paused = each(false, true)
+  if is_paused { tab.click("Pause") }
+  tab.click("Add a player")
+  wait(5s)
+  tab.click("Hand over")
+  expect clock_face(tab)
+    .starts_with("Level 2 | {if is_paused { "19:55" } else { "19:50" }} | 50 / 100")
+  expect figures(tab) == ["9 of 9", "5,000"] and tab.is_visible("Paused") == is_paused
+  tab.click("Skip ahead")
+  expect tab.is_visible("Entries closed")
+}
+
+test "two tabs that show the same rebuy give it once, even if one hasn't heard of the other" {
+  tab = start_with_entries()
+  tab.click("Knock out Seat 3")
+  elsewhere = open_tab("/", browser: "elsewhere")
+  elsewhere.store(:local, "tonight", tab.stored(:local, "tonight"))
+  for either in [tab, elsewhere] { either.click("Rebuy Seat 3") }
+  elsewhere.click("Hand over")
+  tab.store(:local, "tonight", elsewhere.stored(:local, "tonight"), is_heard: false)
+  tab.click("Hand over")
+  expect offered(tab) == "Give 5,000 to Seat 3 | 5 yellow | That player isn't out any more"
+  expect figures(tab) == ["8 of 8", "5,625"]
+}
+
+test "the chips on show don't change when another tab takes them, and can't be handed over" {
+  first = start_with_entries(preset: "200 set")
+  second = open_tab("/")
+  first.click("Knock out Seat 1")
+  first.click("Rebuy Seat 1")
+  second.click("Add a player")
+  second.click("Hand over")
+  expect offered(first)
+    == "Give 150 to Seat 1 | 6 blue | The game has changed since these chips were shown. Cancel, and ask again."
+  expect first.is_disabled("Hand over")
+}
+
+test "a stack that was left on show can't be handed over in the next game" {
+  first = start_with_entries()
+  second = open_tab("/")
+  first.click("Add a player")
+  second.click("End game")
+  second.click("End it")
+  wait(5s)
+  if each(false, true) { second.click("Start the clock") }
+  expect offered(first).ends_with("That game is over") and first.is_disabled("Hand over")
+}
+
+test "at any width, no row moves on a knockout, and no button comes where Knock out was" {
+  set_time_limit(2m)
+  start_with_entries().close()
+  tab = open_blank_tab()
+  if each(false, true) { tab.add_touch_screen() }
+  tab.visit("/")
+  for seat, width in [360, 810, 1280] {
+    tab.resize(width, 2400)
+    name = "Seat {seat + 1}"
+    (button, list) = (tab.bounding_box("Knock out {name}"), tab.bounding_box(css(".seats")))
+    tab.click("Knock out {name}")
+    expect tab.bounding_box(css(".seats")).height == list.height
+    for box in [tab.bounding_box("Bring back {name}"), tab.bounding_box("Rebuy {name}")] {
+      expect box.x + box.width <= button.x
+    }
+  }
+}
