@@ -1,6 +1,9 @@
 import test_tabs { BrowserTab, open_tab, wait }
 import ../state/speaker { Speaker }
-import ./host { SilentSpeaker, clock_face, come_back_after, shown, start_game }
+import ./host {
+  SilentSpeaker, clock_face, come_back_after, figures, offered, shown, start_game,
+  start_with_entries,
+}
 
 with test_tabs, Speaker = SilentSpeaker {}
 
@@ -100,6 +103,48 @@ test "a win that's undone brings back its exchange, with the swaps that were mad
   expect tab.is_visible("Recount Ada")
 }
 
+test "the runner-up can rebuy from the results, which restarts the clock, running or paused" {
+  first = come_back_after(start_with_entries(players: 2), 5m)
+  is_paused = each(false, true)
+  if is_paused { first.click("Pause") }
+  first.click("Knock out Seat 1")
+  second = come_back_after(first, 30m)
+  second.click("Rebuy for Seat 1")
+  expect offered(second) == "Give 5,000 to Seat 1 | 5 yellow" and second.is_visible("Seat 2 wins")
+  second.click("Hand over")
+  expect clock_face(second).starts_with("Level 1 | 15:00 | 25 / 50 |")
+  expect figures(second) == ["2 of 2", "7,500"] and second.is_visible("Paused") == is_paused
+
+  tab = come_back_after(second, 5m)
+  expect shown(tab, "[role=timer]") == [if is_paused { "15:00" } else { "10:00" }]
+  tab.click("Knock out Seat 2")
+  expect shown(tab, "h1, .rebuys") == ["Seat 1 wins", "1 rebuy"]
+  expect shown(tab, "li b, li span, li .rebuys") == ["2nd", "Seat 2"]
+}
+
+test "the results list each player once, with their rebuys" {
+  tab = start_with_entries(players: 2)
+  tab.click("Add a player")
+  tab.click("Hand over")
+  for _ in 0..2 {
+    tab.click("Knock out Seat 1")
+    tab.click("Rebuy Seat 1")
+    tab.click("Hand over")
+  }
+
+  knock_out(tab, ["Seat 1", "Seat 2"])
+  expect shown(tab, "h1, .rebuys, li b, li span")
+    == ["Seat 3 wins", "2nd", "Seat 2", "3rd", "Seat 1", "2 rebuys"]
+  expect tab.is_visible("Rebuy for Seat 2") and not tab.is_visible("Rebuy for Seat 1")
+}
+
+test "the results offer no rebuy without entries, or once they've closed" {
+  first = start_with_entries(players: 2, through: each("None", "Through level 1"))
+  tab = come_back_after(first, 20m)
+  tab.click("Knock out Seat 1")
+  expect tab.is_visible("Seat 2 wins") and not tab.screen().contains("Rebuy")
+}
+
 // An earlier version saved this when two players finished at 9:07 AM, with 3:00 left in level 2.
 const finished_game: [u8] = embed "finished_game.json"
 
@@ -111,4 +156,5 @@ test "a finished game that an earlier version saved still opens, and its win can
     == ["Seat 2 wins", "The last hand was at 9:07 AM, 23 minutes early."]
   later.click("Undo the last knockout")
   expect clock_face(later).starts_with("Level 2 | 3:00 | 50 / 100 |")
+  expect shown(later, ".entries") == []
 }

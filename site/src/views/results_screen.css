@@ -25,6 +25,9 @@ h1 { margin: 0; outline: none; font-size: clamp(2.75rem, 8vw, 4.5rem); line-heig
 .ending { color: var(--primary); font-size: 1.2rem; }
 ol { gap: 0.75rem; width: 100%; margin: 0.5rem 0 0; }
 li { display: grid; grid-template-columns: 3.5rem 1fr auto; margin: 0; font-size: 1.15rem; text-align: start; }
+li .rebuys { font-size: 0.9rem; }
+.rebuys { color: var(--primary); font-size: 1.2rem; }
+button { max-width: 100%; white-space: normal; }
 b { color: var(--primary); }
 small { align-self: center; color: var(--muted-foreground); }
 

@@ -3,7 +3,8 @@ import icons { Icon }
 import locale
 import ../rules/game { Game }
 import ../state/tonight
-import ./words { ordinal }
+import ./entry_dialog { propose }
+import ./words { ordinal, rebuys_text, refusal_text }
 
 pub view ResultsScreen(game: Game, winner: Size) {
   names = game.roster.names
@@ -12,6 +13,7 @@ pub view ResultsScreen(game: Game, winner: Size) {
   <main class="results">
     <div class="trophy"><Icon name={icons.trophy}/></div>
     <h1 tabindex="-1" autofocus>"{names[winner]} wins"</h1>
+    <Rebuys count={game.roster.rebuy_count(winner)}/>
     <p class="ending">
       "The last hand was at {locale.moment_time(last.at)}, {punctuality(last.at, game.evening.finish)}."
     </p>
@@ -19,15 +21,29 @@ pub view ResultsScreen(game: Game, winner: Size) {
       for position, knockout in reverse game.roster.knockouts key knockout.seat {
         <li>
           <b>{ordinal(names.size - position)}</b>
-          <span>{names[knockout.seat]}</span>
+          <div><span>{names[knockout.seat]}</span><Rebuys count={game.roster.rebuy_count(knockout.seat)}/></div>
           <small>{locale.moment_time(knockout.at)}</small>
         </li>
       }
     </ol>
+    if game.are_entries_open() { <RunnerUpRebuy game={game} seat={last.seat}/> }
     <button class="ghost" on.click={tonight.change((it, now) => it.bring_back(last.seat, now))}>
       <Icon name={icons.undo_2}/>"Undo the last knockout"
     </button>
   </main>
+}
+
+view Rebuys(count: Int) {
+  if count > 0 { <p class="rebuys">{rebuys_text(count)}</p> }
+}
+
+view RunnerUpRebuy(game: Game, seat: Size) {
+  obstacle = game.obstacle(:rebuy(seat))
+
+  <button class="large" disabled={obstacle is not none} on.click={propose(game, :rebuy(seat))}>
+    "Rebuy for {game.roster.names[seat]}"
+  </button>
+  if obstacle is some(refusal) { <p class="muted">{refusal_text(refusal)}</p> }
 }
 
 fn punctuality(ended: Moment, finish: Moment) -> Text {
