@@ -119,3 +119,55 @@ test "if the levels had run out, the one that an entry makes room for begins the
   game.advance(minute(200))
   expect game.levels.size == played + 1 and game.timer.time_left(minute(200)) == 5m
 }
+
+fn undo(edit game: Game, at: Int) {
+  game.undo_entry(copy game.undoable.last() else panic("there's an entry to undo"), minute(at))
+}
+
+test "undoing entries, latest first, leaves no trace of them" {
+  var game = new_game()
+  for seat in [2, 5, 1] { game.knock_out(seat, minute(1)) }
+  before = copy game
+  for entrant in [Entrant.rebuy(5), :late_arrival("Ada"), :rebuy(2)] {
+    enter(edit game, entrant, 2)
+  }
+
+  entered = copy game
+  game.undo_entry(entered.undoable[each(0, 1)], minute(3))
+  expect game == entered
+  for _ in 0..3 { undo(edit game, 3) }
+  expect game == before
+}
+
+test "a knockout or a Bring back ends the undoing, but not one that does nothing" {
+  var game = new_game()
+  game.knock_out(0, minute(1))
+  enter(edit game, :late_arrival("Ada"), 2)
+  game.knock_out(0, minute(3))
+  game.bring_back(1, minute(3))
+  expect game.undoable.size == 1
+  if each(false, true) { game.knock_out(1, minute(3)) } else { game.bring_back(0, minute(3)) }
+  expect game.undoable.is_empty()
+}
+
+test "an exchange ends the undoing as it begins, even if it's put off" {
+  var game = new_game()
+  enter(edit game, :late_arrival("Ada"), 2)
+  game.advance(minute(129))
+  expect game.undoable.size == 1
+  game.advance(minute(130))
+  game.skip_exchange(minute(130))
+  expect game.phase is :resting and game.undoable.is_empty()
+}
+
+test "undoing the runner-up's rebuy brings back the win, and stops the clock with the time it had" {
+  var game = new_game(players: 2)
+  game.knock_out(0, minute(5))
+  won = copy game.roster
+  enter(edit game, :rebuy(0), 35)
+  undo(edit game, 37)
+  game.advance(minute(90))
+  expect game.roster == won and game.levels.size == 1
+  if each(false, true) { game.bring_back(0, minute(90)) } else { enter(edit game, :rebuy(0), 90) }
+  expect game.timer.time_left(minute(90)) == 13m
+}

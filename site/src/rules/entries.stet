@@ -5,6 +5,7 @@ import ./bank { Bank, can_break_any_chip, is_owned }
 import ./chips { Pile, Piles, exact_worth }
 import ./deal
 import ./entry_search
+import ./roster { Roster }
 
 pub const latest_level = 12
 pub const most_stacks_counted = 30
@@ -35,6 +36,7 @@ pub fn Terms.new(last_level: LastLevel, case: Piles, dealt: Bank) -> Terms {
 }
 
 pub type Entrant = rebuy(seat: Size) | late_arrival(name: Text)
+pub Entrant is Json
 
 // An entry as the host is shown it. Nothing counts until she hands it over.
 pub data Offer {
@@ -47,6 +49,15 @@ pub data Offer {
   // These two tell it from an offer of the same chips in a later game, or for a later rebuy.
   game_start: Moment,
   earlier_rebuys: Int,
+}
+
+// An entry that has been made, with the bank and the roster as they were just before it.
+pub data Entry is Json {
+  entrant: Entrant,
+  name: Text,
+  stack: List<Pile>,
+  bank: Bank,
+  roster: Roster,
 }
 
 // Why an entry can't be made.

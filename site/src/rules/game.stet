@@ -3,7 +3,7 @@ import json { Json }
 import ./bank { Bank, Stock, can_break_any_chip }
 import ./blinds { can_pay_both, neither_falls }
 import ./chips { Count, Value }
-import ./entries { Entrant, Offer, Refusal, Terms }
+import ./entries { Entrant, Entry, Offer, Refusal, Terms }
 import ./exchange { Exchange, Swap }
 import ./plan { PlannedLevel, Standing }
 import ./roster { Roster }
@@ -34,9 +34,26 @@ pub type Game {
   levels_since_break: Int = 1,
   // This is none in a game that has no rebuys or late arrivals.
   pub readonly entry_terms: Terms? = none,
+  // These are the entries since the last knockout, Bring back or exchange, with the latest last.
+  pub readonly undoable: List<Entry> = [],
 }
   claim not @levels.is_empty() and @roster.names.size == @bank.players
   claim if @phase is :exchanging(exchange) { exchange.bank == @bank }
+  claim if @phase is :exchanging(_) { @undoable.is_empty() }
+  claim every entry in @undoable {
+    entry.roster.names.size == entry.bank.players
+      and entry.bank.smallest_chip() == @bank.smallest_chip()
+      and entry.bank.makes_change()
+  }
+  // An entry can be undone until the players or the chips change in some other way, or an exchange
+  // begins. So going back to the bank and the roster that it found undoes nothing else.
+  claim every pub method except [enter, undo_entry] {
+    if @roster == old @roster and @bank == old @bank and @phase is not :exchanging(_) {
+      @undoable == old @undoable
+    } else {
+      @undoable.is_empty()
+    }
+  }
   // Blinds never fall.
   claim every i in 1..@levels.size { @levels[i - 1].small_blind <= @levels[i].small_blind }
   // The running blinds can be paid exactly, in the smallest chip that's still on the table.
@@ -51,7 +68,7 @@ pub type Game {
   claim every pub method except [advance, end_break] {
     @levels == old @levels and (@phase is :playing) == (old @phase is :playing)
   }
-  claim every pub method except [advance, pause, resume, bring_back, enter] {
+  claim every pub method except [advance, pause, resume, bring_back, enter, undo_entry] {
     if old @phase is :playing { @timer == old @timer }
   }
   // The methods that may end a break or an exchange each claim that the next level loses no time.
@@ -61,6 +78,7 @@ pub type Game {
     resume,
     bring_back,
     enter,
+    undo_entry,
     end_break,
     finish_exchange,
     skip_exchange,
@@ -83,10 +101,10 @@ pub type Game {
     }
   }
   // The plan is steered by who is left and by the finish, which change only when the host says so.
-  claim every method except [knock_out, bring_back, enter] { @roster == old @roster }
+  claim every method except [knock_out, bring_back, enter, undo_entry] { @roster == old @roster }
   claim every method except [move_finish] { @evening == old @evening }
   // Chips leave the case, or go out of play, only as an entry or a finished exchange says.
-  claim every method except [enter] {
+  claim every method except [enter, undo_entry] {
     @bank == old @bank or (old @phase is :exchanging(exchange) and @bank == exchange.finish())
   }
   // The deal gives a smallest chip that can make change for the others, and no exchange undoes
@@ -100,8 +118,11 @@ pub type Game {
       @phase == old @phase or (@phase is :resting and @bank == exchange.finish())
     }
   }
-  // A chip that has left the case is never counted as being there, unless its swap is taken back.
-  claim every pub method except [serve, take_back, enter] { keeps_count(old self, self) }
+  // A chip that has left the case is never counted as being there, unless its swap or its entry
+  // is undone.
+  claim every pub method except [serve, take_back, enter, undo_entry] {
+    keeps_count(old self, self)
+  }
 
 pub Game is Json
 
@@ -272,6 +293,7 @@ fn Game.begin_next(edit self) -> Bool {
     @phase = break_for(@bank, next.smallest_chip)
     @timer = Timer(at + @evening.break_length())
     @levels_since_break = 0
+    if @phase is :exchanging(_) { @undoable.clear() }
   } else {
     @begin_level(next.small_blind, at)
   }
@@ -318,7 +340,9 @@ pub fn Game.resume(edit self, now: Moment) {
 pub fn Game.knock_out(edit self, seat: Size, now: Moment) {
   claim if @is_over() and not (old self).is_over() { @won_at() == now }
 
+  players_left = @roster.players_left()
   @roster.knock_out(seat, now)
+  if @roster.players_left() != players_left { @undoable.clear() }
 }
 
 pub fn Game.bring_back(edit self, seat: Size, now: Moment) {
@@ -329,6 +353,7 @@ pub fn Game.bring_back(edit self, seat: Size, now: Moment) {
   }
 
   won = @won_at()
+  if @roster.place(seat) is not none { @undoable.clear() }
   @roster.bring_back(seat)
 
   // Nobody played while the results were up, so that time is given back as a pause's is.
@@ -575,14 +600,46 @@ pub fn Game.enter(edit self, shown: Offer, now: Moment) fails Refusal {
   }
 
   claim if succeeds { has_let_in(shown.entrant, old @roster, @roster) }
+  claim if succeeds { @undoable == old @undoable + [(old self).entry_for(shown)] }
 
   (after, left) = (@bank_after(shown), @time_left(now))
+  @undoable.push(@entry_for(shown))
   @bank = after
   match shown.entrant {
     :rebuy(seat) => @roster.rebuy(seat)
     :late_arrival(name) => @roster.seat(name)
   }
 
+  @keep_time(left, now)
+}
+
+fn Game.entry_for(self, offer: Offer) -> Entry {
+  claim result.bank == @bank and result.roster == @roster and result.stack == offer.stack
+
+  Entry {
+    entrant: offer.entrant,
+    name: offer.name,
+    stack: offer.stack,
+    bank: @bank,
+    roster: @roster,
+  }
+}
+
+// Undoes the latest entry, if that's the one that the host was shown.
+pub fn Game.undo_entry(edit self, shown: Entry, now: Moment) {
+  claim if old @undoable.last() == shown and not (old self).is_over() {
+    @bank == shown.bank and @roster == shown.roster and @undoable + [shown] == old @undoable
+  } else {
+    identical(self, old self)
+  }
+
+  claim @time_left(now) == (old self).time_left(now)
+    and @timer.is_paused() == (old @timer).is_paused()
+
+  if @undoable.last() != shown or @is_over() { return }
+  left = @time_left(now)
+  _ = @undoable.pop()
+  (@bank, @roster) = (shown.bank, shown.roster)
   @keep_time(left, now)
 }
 

@@ -21,6 +21,61 @@ test "a rebuy is shown first, and counts once it's handed over" {
   expect in_play(tab) == ["green 25", "black 100", "purple 500", "yellow 1000"]
   expect shown(tab, ".who:has(.rebuys) > *") == ["Seat 3", "1 rebuy"]
   expect clock_face(tab).starts_with("Level 2 | 15:00 | 50 / 100 |")
+
+  undo(tab, "Seat 3's rebuy")
+  expect shown(tab, ".out .name, .place, .rebuys") == ["Seat 3", "8th"]
+  expect figures(tab) == ["7 of 8", "5,714"] and not in_play(tab).has("yellow 1000")
+  expect clock_face(tab).starts_with("Level 2 | 15:00 | 50 / 100 |") and shown(tab, ".undo") == []
+}
+
+fn undo(tab: BrowserTab, entry: Str) {
+  tab.click("Undo {entry}")
+  tab.click("Undo it")
+}
+
+fn add_player(tab: BrowserTab) {
+  tab.click("Add a player")
+  tab.click("Hand over")
+}
+
+test "late arrivals steepen the schedule, and undoing them all puts everything back" {
+  tab = come_back_after(start_with_entries(), 25m)
+  before = tab.screen()
+  expect shown(tab, ".schedule tbody tr > *").last() == "1,000 / 2,000"
+  for seat in 9..=12 {
+    tab.click("Add a player")
+    expect offered(tab) == "Give 5,000 to Seat {seat} | 5 yellow"
+    tab.click("Hand over")
+  }
+
+  expect figures(tab) == ["12 of 12", "5,000"]
+  expect shown(tab, ".schedule tbody tr > *").last() == "1,500 / 3,000"
+  for seat in reverse 9..=12 { undo(tab, "Seat {seat}'s arrival") }
+  expect tab.screen() == before
+}
+
+test "an undo says which chips to take back, and takes back only the entry that it named" {
+  first = start_with_entries()
+  second = open_tab("/")
+  for _ in 0..2 { add_player(first) }
+  for tab in [first, second] { tab.click("Undo Seat 10's arrival") }
+  expect first.is_visible("Seat 10 got 5 yellow. Put those back in the case.")
+  for tab in [first, second] { tab.click("Undo it") }
+  expect figures(first) == ["9 of 9", "5,000"]
+}
+
+test "undoing the runner-up's rebuy brings back the results, which still cost no playing time" {
+  first = come_back_after(start_with_entries(players: 2), 5m)
+  first.click("Knock out Seat 1")
+  second = come_back_after(first, 30m)
+  second.click("Rebuy for Seat 1")
+  second.click("Hand over")
+  third = come_back_after(second, 2m)
+  undo(third, "Seat 1's rebuy")
+  expect shown(third, "h1, .rebuys, li small") == ["Seat 2 wins", "9:05 AM"]
+  tab = come_back_after(third, 30m)
+  tab.click("Undo the last knockout")
+  expect clock_face(tab).starts_with("Level 1 | 13:00 |") and figures(tab) == ["2 of 2", "5,000"]
 }
 
 test "a game without entries says nothing of them" {
@@ -52,9 +107,10 @@ test "a late arrival takes the next seat, counts in the places and has a turn in
   expect offered(first) == "Give 5,000 to Seat 9 | 5 yellow"
   first.click("Hand over")
   expect figures(first) == ["8 of 9", "5,625"] and shown(first, ".place") == ["9th"]
+  expect first.is_visible("Undo Seat 9's arrival")
 
   tab = come_back_after(first, 105m)
-  expect tab.is_visible("Retire the green 25s")
+  expect tab.is_visible("Retire the green 25s") and shown(tab, ".undo") == []
   for _ in 0..7 { trade(tab, "green", "8") }
   expect tab.is_visible("Seat 9 hands in") and not tab.is_visible("Finish the exchange")
   trade(tab, "green", "8")
@@ -86,16 +142,24 @@ test "nobody can be added to a game of 30, but a player who's out can rebuy" {
 }
 
 test "a stack that's still on show when the next level begins can't be handed over" {
-  tab = come_back_after(start_with_entries(), 69m + 55s)
-  tab.click("Knock out Seat 2")
+  first = come_back_after(start_with_entries(), 65m)
+  for seat in [1, 2] { first.click("Knock out Seat {seat}") }
+  first.click("Rebuy Seat 1")
+  first.click("Hand over")
+  tab = come_back_after(first, 4m + 55s)
   tab.click("Rebuy Seat 2")
   expect not tab.is_disabled("Hand over")
   wait(5s)
   expect offered(tab) == "Give 5,000 to Seat 2 | 5 yellow | Entries closed"
   expect tab.is_disabled("Hand over")
   tab.click("Cancel")
-  expect shown(tab, ".entries") == ["Entries closed"] and figures(tab) == ["7 of 8", "5,714"]
+  expect shown(tab, ".entries") == ["Entries closed"] and figures(tab) == ["7 of 8", "6,428"]
   expect not tab.is_visible("Rebuy Seat 2") and not tab.is_visible("Add a player")
+
+  undo(tab, "Seat 1's rebuy")
+  expect shown(tab, ".out .name, .place") == ["Seat 1", "8th", "Seat 2", "7th"]
+  tab.click("Bring back Seat 2")
+  expect figures(tab) == ["7 of 8", "5,714"]
 }
 
 test "ending the break closes entries too" {

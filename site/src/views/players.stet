@@ -1,9 +1,11 @@
 // The list in which the host marks who is out, and lets players in.
-import ../rules/entries { Refusal }
+import icons { Icon }
+import widgets/dialog
+import ../rules/entries { Entry, Refusal }
 import ../rules/game { Game }
 import ../state/tonight
 import ./entry_dialog { propose }
-import ./words { ordinal, rebuys_text, refusal_text }
+import ./words { ordinal, piles_text, rebuys_text, refusal_text }
 
 pub view Players(game: Game) {
   <section class="panel" tabindex="-1">
@@ -23,6 +25,9 @@ pub view Players(game: Game) {
       for seat, name in game.roster.names key seat { <Seat game={game} seat={seat} name={name}/> }
     </ul>
     if game.are_entries_open() { <AddPlayer key={game.bank.players} game={game}/> }
+    if game.undoable.last() is some(entry) {
+      <UndoEntry entry={entry} game_start={game.evening.start}/>
+    }
   </section>
 }
 
@@ -90,4 +95,22 @@ view AddPlayer(game: Game) {
     <button disabled={@hold_up is not none}>"Add a player"</button>
   </form>
   if @hold_up is some(refusal) { <p class="muted">{refusal_text(refusal)}</p> }
+}
+
+view UndoEntry(entry: Entry, game_start: Moment) {
+  <button class="ghost undo" on.click={await undo(entry, game_start)}>
+    <Icon name={icons.undo_2}/>"Undo {entry_name(entry)}"
+  </button>
+}
+
+fn entry_name(entry: Entry) -> Text {
+  "{entry.name}'s {if entry.entrant is :rebuy(_) { "rebuy" } else { "arrival" }}"
+}
+
+// The page only undoes its own figures, so the host has to be told to take the real chips back too.
+fn undo(take entry: Entry, game_start: Moment) {
+  detail = "{entry.name} got {piles_text(entry.stack)}. Put those back in the case."
+  if await dialog.confirm("Undo {entry_name(entry)}?", detail: detail, accept: "Undo it") {
+    tonight.change((it, now) => if it.evening.start == game_start { it.undo_entry(entry, now) })
+  }
 }

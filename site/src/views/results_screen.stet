@@ -21,7 +21,10 @@ pub view ResultsScreen(game: Game, winner: Size) {
       for position, knockout in reverse game.roster.knockouts key knockout.seat {
         <li>
           <b>{ordinal(names.size - position)}</b>
-          <div><span>{names[knockout.seat]}</span><Rebuys count={game.roster.rebuy_count(knockout.seat)}/></div>
+          <div>
+            <span>{names[knockout.seat]}</span>
+            <Rebuys count={game.roster.rebuy_count(knockout.seat)}/>
+          </div>
           <small>{locale.moment_time(knockout.at)}</small>
         </li>
       }
