@@ -1,6 +1,6 @@
 import test_tabs { becomes_true, css, open_tab, wait }
 import ./state/speaker { Speaker }
-import ./views/host { SilentSpeaker, come_back_after, start_game }
+import ./views/host { SilentSpeaker, come_back_after, start_game, start_with_entries }
 
 with test_tabs, Speaker = SilentSpeaker {}
 
@@ -95,6 +95,42 @@ test "on a phone, each screen fits, and the clock is in sight as it starts" {
   tab.type("How many green", "64")
   tab.press("enter")
   expect not tab.overflows_horizontally(css("html"))
+}
+
+test "on a phone, an entry fits from its name to the results" {
+  set_time_limit(2m)
+  name = "Bartholomew_Featherstonehaugh_the_Younger_of_Cholmondeley"
+  tab = start_with_entries(players: 2)
+  tab.resize(360, 740)
+  tab.type("Late arrival's name", name)
+  for button in [
+    "Add a player",
+    "Hand over",
+    "Knock out Seat 1",
+    "Knock out {name}",
+    "Rebuy for {name}",
+    "Hand over",
+    "Knock out Seat 2",
+  ] {
+    if button == "Hand over" {
+      box = tab.bounding_box(button)
+      expect box.x + box.width <= 360.0 and box.y + box.height <= 740.0
+      expect not tab.overflows_horizontally(css(".entry"))
+    }
+
+    tab.click(button)
+    wait(1s)
+    expect not tab.overflows_horizontally(css("html"))
+  }
+
+  expect tab.is_visible("1 rebuy")
+}
+
+test "random clicking and typing breaks nothing while entries are open" {
+  set_time_limit(3m)
+  tab = start_with_entries(preset: "200 set", players: 3)
+  tab.click("Knock out Seat 1")
+  tab.run_random_steps(80)
 }
 
 test "random clicking and typing breaks nothing, before a game or in an exchange" {

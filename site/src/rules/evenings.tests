@@ -1,8 +1,9 @@
 // Plays whole evenings with a host who does things at random, and counts the chips independently.
 import json
 import ./bank { PlayerCount }
-import ./chips { Count, Piles }
+import ./chips { Count, Pile, Piles }
 import ./deal
+import ./entries { Entrant, LastLevel, Refusal, Terms }
 import ./game { Game }
 import ./samples { case_of, evening_of, minute }
 
@@ -21,6 +22,9 @@ type Step =
   | recount(u8)
   | trade_all(u8)
   | skip_exchange
+  | rebuy(u8)
+  | late_arrival
+  | undo_entry
 
 type Values = tournament | dimes | no_nickels | awkward
 
@@ -35,10 +39,18 @@ fn case_for(values: Values, plenty: u8) -> Piles {
   case_of(chosen.map(value => (value, 120 + Int(plenty))))
 }
 
-// `in_case` has how many chips of each value are really in the case.
-type Room { game: Game, now: Moment, in_case: Map<Int, Int> }
+type Room {
+  game: Game,
+  now: Moment,
+  in_case: Map<Int, Int>,  // This is how many chips of each value are really in the case.
+  starting_stack: List<Pile>,
+  last_entry_level: Int,
+  // For each entry that can still be undone, this has the game before it and the chips it took.
+  recent: List<(Game, List<Pile>)> = [],
+}
 
 fn Room.take_step(edit self, step: Step) {
+  roster = copy @game.roster
   match step {
     :wait(minutes) => @now += 1m * Int(minutes)
     :wait_for_next => @wait_for_next()
@@ -53,6 +65,9 @@ fn Room.take_step(edit self, step: Step) {
     :trade(count) => @trade(count)
     :recount(seat) => @recount(@seat(seat))
     :skip_exchange => @game.skip_exchange(@now)
+    :rebuy(number) => @rebuy(number)
+    :late_arrival => @enter(:late_arrival(@game.roster.newcomer_name("")))
+    :undo_entry => @undo_entry()
     :trade_all(count) => {
       for _ in 0..@game.bank.players { @trade(count) }
       @game.finish_exchange(@now)
@@ -61,6 +76,8 @@ fn Room.take_step(edit self, step: Step) {
   }
 
   @game.advance(@now)
+  is_correction = step is :knock_out(_) | :bring_back(_) and @game.roster != roster
+  if is_correction or @game.phase is :exchanging(_) { @recent.clear() }
 }
 
 // Lets the timer run out, and expects the level, the break or the exchange that was last announced.
@@ -95,6 +112,7 @@ fn Room.undo_a_win(edit self, delay: Duration) {
   if @game.is_over() { return }
   (before, left) = (copy @game, @game.timer.time_left(@now))
   losers = before.roster.seats_left()
+  @recent.clear()
   for seat in losers[1..] { @game.knock_out(seat, @now) }
   @now += delay
   for step in [Step.resume, :skip_exchange, :pause] { @take_step(step) }
@@ -132,7 +150,87 @@ fn Room.recount(edit self, seat: Size) {
   }
 }
 
+// Someone who is out asks to rebuy. If nobody is, someone goes out first.
+fn Room.rebuy(edit self, number: u8) {
+  if @game.roster.knockouts.is_empty() { @take_step(:knock_out(number)) }
+  knockouts = copy @game.roster.knockouts
+  @enter(:rebuy(knockouts[Int(number) % knockouts.size].seat))
+}
+
+fn Room.enter(edit self, entrant: Entrant) {
+  before = copy @game
+  is_welcome = match entrant {
+    :rebuy(seat) => not before.is_over() or before.roster.place(seat) == 2
+    :late_arrival(_) => not before.is_over() and before.roster.names.size < 30
+  }
+
+  is_open = before.levels.size <= @last_entry_level and before.phase is not :exchanging(_)
+  offer = before.offer(entrant) catch refusal {
+    expect (refusal == Refusal.case_short) == (is_open and is_welcome)
+    if refusal == Refusal.case_short { expect not @could_pay() }
+    return
+  }
+
+  expect is_open and is_welcome
+  expect chips.worth(offer.stack) == @entry_worth()
+  expect offer.rounding == @entry_worth() - chips.worth(@starting_stack)
+  @game.enter(offer, @now)
+  for pile in offer.stack {
+    expect @may_hand_out(pile.value)
+    @in_case.get_or_insert(pile.value, 0) -= pile.count
+  }
+
+  @expect_same_clock(before)
+  @recent.push((before, offer.stack))
+}
+
+fn Room.entry_worth(self) -> Int {
+  var worth = chips.worth(@starting_stack)
+  while worth % @game.bank.smallest_chip() != 0 { worth += 1 }
+  worth
+}
+
+fn Room.may_hand_out(self, value: Int) -> Bool {
+  value % @game.bank.smallest_chip() == 0
+    and (@starting_stack.any(pile => pile.value == value)
+      or @starting_stack.all(pile => value % pile.value == 0))
+}
+
+// Whether any of the chips that are really in the case come to an entry's worth.
+fn Room.could_pay(self) -> Bool {
+  var worths = Set.of([0])
+  for value, count in @in_case {
+    if not @may_hand_out(value) { continue }
+    for worth in copy worths {
+      for n in 0..=min(count, (@entry_worth() - worth) / value) { worths.add(worth + n * value) }
+    }
+  }
+
+  worths.has(@entry_worth())
+}
+
+fn Room.undo_entry(edit self) {
+  (earlier, stack) = @recent.pop() else return
+  before = copy @game
+  @game.undo_entry(before.undoable[@recent.size], @now)
+  for pile in stack { @in_case.get_or_insert(pile.value, 0) += pile.count }
+  expect @game.bank == earlier.bank and @game.roster == earlier.roster
+  @expect_same_clock(before)
+}
+
+// The clock shows what it did before. If someone has won, that's what undoing the win would show.
+fn Room.expect_same_clock(self, before: Game) {
+  var games = [before, @game]
+  for edit game in games {
+    if game.is_over() { game.bring_back(game.roster.knockouts[0].seat, @now) }
+  }
+
+  faces = games.map(game => (game.levels, game.timer.time_left(@now), game.timer.is_paused()))
+  expect faces[0] == faces[1]
+}
+
 fn Room.check(self) {
+  expect @game.undoable.size == @recent.size
   expect @in_case.all((_, count) => count >= 0)
   if @game.phase is not :exchanging(_) {
     expect @game.bank.stocks.all(stock => @in_case.get(stock.value) == stock.in_case())
@@ -155,24 +253,56 @@ fn Room.check(self) {
   expect json.try_decode<Game>(json.encode(@game)) == @game
 }
 
-test "the case adds up, levels come as announced, in full and with no shock, and the game saves" (
-  values: Values,
-  plenty: u8,
-  players: PlayerCount,
-  length: u8,
-  steps: List<Step>,
-) {
-  (case, minutes) = (case_for(values, plenty), 30 + 2 * Int(length))
+fn open_room(case: Piles, players: PlayerCount, minutes: Int, entries_through: LastLevel?) -> Room {
   bank = deal.deal(case, players, 1m * minutes) else panic("the case is large enough")
   var in_case = Map.of(case, pile => (Int(pile.value), Int(pile.count)))
   for pile in deal.starting_stack(bank) {
     in_case.get_or_insert(pile.value, 0) -= pile.count * players
   }
 
-  game = Game(bank, List.filled(players, Text()), evening_of(minutes))
-  var room = Room { game, now: minute(0), in_case }
+  terms = entries_through.map(level => Terms(level, case, bank))
+  Room {
+    game: Game(bank, List.filled(players, Text()), evening_of(minutes), entry_terms: terms),
+    now: minute(0),
+    in_case,
+    starting_stack: deal.starting_stack(bank),
+    last_entry_level: entries_through else 0,
+  }
+}
+
+test "the case adds up, levels come as announced, in full and with no shock, and the game saves" (
+  values: Values,
+  plenty: u8,
+  players: PlayerCount,
+  length: u8,
+  entries_through: LastLevel?,
+  steps: List<Step>,
+) {
+  var room = open_room(case_for(values, plenty), players, 30 + 2 * Int(length), entries_through)
   for step in steps {
     room.take_step(step)
     room.check()
+  }
+}
+
+// Random steps seldom get as far as an entry after an exchange, or one that empties the case.
+test "entries and exchanges share a small case all evening, and there's always enough change" {
+  rows: List<(Int, Int)> = each(
+    [(1, 100), (5, 50), (25, 50)],
+    [(5, 100), (25, 100), (100, 50), (500, 50)],
+    [(25, 150), (100, 150), (500, 100), (1000, 75), (5000, 25)],
+    [(5, 200), (10, 200), (25, 200), (50, 40), (100, 20), (250, 20), (500, 9)],
+  )
+
+  var room = open_room(case_of(rows), each(2, 7, 16), 240, 12)
+  per_stage = each(1, 2, 6)
+  for stage in 0..16 {
+    entry = if stage % 2 == 0 { Step.late_arrival } else { :rebuy(u8(stage)) }
+    for step in List.filled(per_stage, entry)
+        + [:undo_entry, entry, :wait_for_next, :trade_all(255)] {
+      room.take_step(step)
+      room.check()
+      expect room.game.bank.has_enough_change()
+    }
   }
 }

@@ -188,3 +188,16 @@ test "at any width, the rounding is above the button or beside it" {
     expect quote.y < button.y and not quote.overlaps(button)
   }
 }
+
+// The version before entries saved this at 11:12 AM, with Bo out and Ada's swap made.
+const game_in_exchange: [u8] = embed "game_in_exchange.json"
+
+test "an exchange that an earlier version saved goes on, in a game without entries" {
+  first = open_tab("/")
+  first.store(:local, "tonight", game_in_exchange.utf8())
+  tab = come_back_after(first, 133m)
+  expect clock_face(tab) == "Break | 7:00" and tab.is_visible("Recount Ada")
+  trade(tab, [10, 9, 9, 9, 9, 9])
+  tab.click("Finish the exchange")
+  expect tab.is_visible("7 of 8") and shown(tab, ".entries") == []
+}
