@@ -105,9 +105,11 @@ pub fn Terms.payout(self, bank: Bank) -> Payout? {
   claim if result is some(paid) {
     paid.bank.players == bank.players
       and paid.bank.smallest_chip() == bank.smallest_chip()
+      and bank.makes_change()
       and can_break_any_chip(paid.bank)
   }
 
+  if not bank.makes_change() { return none }
   smallest = bank.smallest_chip()
   worth = @stack_worth.ceil_div(smallest) * smallest
   stack = try entry_search.best_stack(@supply(bank), worth)

@@ -555,8 +555,24 @@ pub fn Game.obstacle(self, entrant: Entrant) -> Refusal? {
 
 pub fn Game.offer(self, entrant: Entrant) -> Offer fails Refusal { @work_out(entrant).0 }
 
+// The entrant may come in, the stack is fair, and `after` is the bank once the case has paid it.
+spec fn Game.can_pay_for(self, offer: Offer, after: Bank) -> Bool {
+  @admits(offer.entrant)
+    and @entry_terms is some(terms)
+    and terms.is_fair(offer.stack, offer.rounding, @bank.smallest_chip())
+    and terms.has_paid(offer.stack, @bank, after)
+    and after.players == @bank.players + (if offer.entrant is :late_arrival(_) { 1 } else { 0 })
+    and after.smallest_chip() == @bank.smallest_chip()
+    and @bank.makes_change()
+    and can_break_any_chip(after)
+}
+
 // Returns the offer, and the bank as it would leave it.
 fn Game.work_out(self, entrant: Entrant) -> (Offer, Bank) fails Refusal {
+  claim if succeeds {
+    result.0.entrant == entrant and @can_pay_for(result.0, result.1)
+  }
+
   if @obstacle(entrant) is some(refusal) { fail refusal }
   paid = @entry_terms?.payout(@bank) else fail Refusal.case_short
   (name, earlier_rebuys, after) = match entrant {
@@ -579,6 +595,8 @@ fn Game.work_out(self, entrant: Entrant) -> (Offer, Bank) fails Refusal {
 
 // Returns the bank as an offer would leave it, so long as the same one would be made now.
 pub fn Game.bank_after(self, shown: Offer) -> Bank fails Refusal {
+  claim if succeeds { @can_pay_for(shown, result) }
+
   if shown.game_start != @evening.start { fail Refusal.game_over }
   (offer, after) = @work_out(shown.entrant)
   if offer != shown { fail Refusal.outdated }
@@ -587,18 +605,10 @@ pub fn Game.bank_after(self, shown: Offer) -> Bank fails Refusal {
 
 // Hands over the stack that the host was shown.
 pub fn Game.enter(edit self, shown: Offer, now: Moment) fails Refusal {
-  claim succeeds == ((old self).offer(shown.entrant) returns offer and offer == shown)
-  claim if fails { identical(self, old self) } else { (old self).admits(shown.entrant) }
-  claim @time_left(now) == (old self).time_left(now)
-    and @timer.is_paused() == (old @timer).is_paused()
+  claim if (old self).offer(shown.entrant) returns offer { succeeds == (offer == shown) }
+  claim if fails { identical(self, old self) } else { (old self).can_pay_for(shown, @bank) }
+  claim identical(self, old self) or keeps_time(old self, self, now)
   claim if succeeds { @spares_next_level(now) and not @is_over() }
-  claim if succeeds {
-    @entry_terms is some(terms)
-      and terms.is_fair(shown.stack, shown.rounding, @bank.smallest_chip())
-      and terms.has_paid(shown.stack, old @bank, @bank)
-      and @bank.smallest_chip() == (old @bank).smallest_chip()
-  }
-
   claim if succeeds { has_let_in(shown.entrant, old @roster, @roster) }
   claim if succeeds { @undoable == old @undoable + [(old self).entry_for(shown)] }
 
@@ -633,8 +643,7 @@ pub fn Game.undo_entry(edit self, shown: Entry, now: Moment) {
     identical(self, old self)
   }
 
-  claim @time_left(now) == (old self).time_left(now)
-    and @timer.is_paused() == (old @timer).is_paused()
+  claim identical(self, old self) or keeps_time(old self, self, now)
 
   if @undoable.last() != shown or @is_over() { return }
   left = @time_left(now)
@@ -652,6 +661,18 @@ spec fn has_let_in(entrant: Entrant, before: Roster, after: Roster) -> Bool {
     :late_arrival(name) => after.names == before.names + [name]
       and after.rebuys == before.rebuys
       and after.knockouts == before.knockouts
+  }
+}
+
+// The clock has the time that it had left, counted from the win if the game is now over. So one
+// that was running, and still is, ends just when it would have.
+spec fn keeps_time(before: Game, after: Game, now: Moment) -> Bool {
+  is_in_play = not (before.is_over() or after.is_over() or before.timer.has_run_out(now))
+  if before.timer.is_paused() or is_in_play {
+    after.timer == before.timer
+  } else {
+    left = before.timer.time_left(before.won_at() else now)
+    after.timer.runs_until((after.won_at() else now) + left)
   }
 }
 
