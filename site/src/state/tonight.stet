@@ -1,7 +1,7 @@
 // Tonight's game. It's saved at each change, so it survives a reload and is the same in every tab.
 import json { Json }
 import storage
-import ../rules/entries { Offer }
+import ../rules/entries { Entry, Offer }
 import ../rules/game { Game }
 import ../rules/plan { PlannedLevel }
 import ../rules/timetable { Evening }
@@ -77,6 +77,14 @@ pub fn enter(shown: Offer) -> Bool {
 
   catch_up()
   has_entered
+}
+
+// Another tab may have begun a new game, and made just such an entry in it.
+pub fn undo_entry(shown: Entry, game_start: Moment) {
+  change((it, moment) => {
+    it.advance(moment)
+    if it.evening.start == game_start { it.undo_entry(shown, moment) }
+  })
 }
 
 // Starts a game with the stacks that the host was shown, since she has already counted them out.

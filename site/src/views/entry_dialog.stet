@@ -13,7 +13,7 @@ var shown: Offer? = none
 
 pub fn propose(game: Game, entrant: Entrant) {
   @shown = game.offer(entrant) catch refusal {
-    return toasts.show(refusal_text(refusal), kind: :warning, duration: 10s)
+    return toasts.show(refusal_text(refusal), kind: :warning)
   }
 }
 

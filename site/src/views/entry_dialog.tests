@@ -1,4 +1,7 @@
+import json
 import test_tabs { BrowserTab, css, open_blank_tab, open_tab, wait }
+import ../rules/chips { Color }
+import ../rules/form { Form, Row }
 import ../state/speaker { Speaker }
 import ./host {
   SilentSpeaker, clock_face, come_back_after, figures, offered, shown, start_with_entries,
@@ -9,6 +12,7 @@ with test_tabs, Speaker = SilentSpeaker {}
 fn in_play(tab: BrowserTab) -> List<Text> { shown(tab, ".in-play .sr-only") }
 
 test "a rebuy is shown first, and counts once it's handed over" {
+  set_time_limit(2m)
   tab = come_back_after(start_with_entries(), 25m)
   expect tab.is_visible("Entries open through level 3")
   tab.click("Knock out Seat 3")
@@ -98,8 +102,10 @@ test "a late arrival takes the next seat, counts in the places and has a turn in
   first = come_back_after(start_with_entries(), 25m)
   first.click("Knock out Seat 3")
   first.type("Late arrival's name", " Seat 2 ")
+  expect shown(first, ".refusal") == []
   first.click("Add a player")
-  expect first.is_visible("That name is taken. Add an initial to tell the players apart.")
+  expect shown(first, ".refusal")
+    == ["That name is taken. Add an initial to tell the players apart."]
   expect offered(first) == ""
 
   first.type("Late arrival's name", " ")
@@ -186,6 +192,8 @@ test "the host is warned of a stack that leaves no exchange, and told when the c
   tab.click("Rebuy Seat 3")
   expect tab.is_visible("The case can't pay for another stack") and offered(tab) == ""
   expect shown(tab, ".out .name") == ["Seat 3"] and figures(tab) == ["7 of 8", "214"]
+  tab.click("Add a player")
+  expect shown(tab, ".refusal") == ["The case can't pay for another stack"] and offered(tab) == ""
 }
 
 test "no entry is made during an exchange, and after it a stack is rounded up" {
@@ -299,4 +307,20 @@ test "at any width, no row moves on a knockout, and no button comes where Knock 
       expect box.x + box.width <= button.x
     }
   }
+}
+
+test "the largest case seats 28 late arrivals, who can all be undone after a reload" {
+  set_time_limit(3m)
+  tab = open_tab("/")
+  rows = List.filled_by(8, i => Row { color: Color.all[i], value: "{i + 1}", count: "9999" })
+  tab.store(:local, "setup", json.encode(Form { rows, players: "2", entries_through: 12 }))
+  tab.type("Home by", "21:00")
+  expect tab.is_visible("Enough left for at least 30 more stacks")
+  tab.click("Start the clock")
+  before = tab.screen()
+  for _ in 0..28 { add_player(tab) }
+  tab.reload()
+  expect figures(tab)[0] == "30 of 30" and (tab.stored(:local, "tonight") else "").size < 50_000
+  for seat in reverse 3..=30 { undo(tab, "Seat {seat}'s arrival") }
+  expect tab.screen() == before
 }

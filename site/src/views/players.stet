@@ -1,7 +1,7 @@
 // The list in which the host marks who is out, and lets players in.
 import icons { Icon }
 import widgets/dialog
-import ../rules/entries { Entry, Refusal }
+import ../rules/entries { Entrant, Entry, Refusal }
 import ../rules/game { Game }
 import ../state/tonight
 import ./entry_dialog { propose }
@@ -74,27 +74,43 @@ view Seat(game: Game, seat: Size, name: Str) {
   </li>
 }
 
+// A refusal is shown under the field, since a phone's keyboard would cover a toast.
 view AddPlayer(game: Game) {
   var typed = ""
-  live name = game.roster.newcomer_name(@typed)
 
   // A name is judged only once it has been entered, since "Al" may be on its way to "Alex".
-  live hold_up: Refusal? = match game.obstacle(:late_arrival(@name)) {
-    some(:name_taken) | none => none
-    some(refusal) => refusal
+  var entered: Text? = none
+  live name = game.roster.newcomer_name(@typed)
+  live refusal = refusal_for(game, :late_arrival(@name))
+  live is_held_up = @refusal is some(:exchanging | :table_full)
+
+  fn ask() {
+    @entered = @name
+    if @refusal is none { propose(game, :late_arrival(@name)) }
   }
 
-  <form class="add-player" on.submit={propose(game, :late_arrival(@name))}>
+  <form class="add-player" on.submit={ask()}>
     <input
       aria-label="Late arrival's name"
       placeholder="Name, if you like"
       autocomplete="off"
-      disabled={@hold_up is not none}
+      disabled={@is_held_up}
       value={edit @typed}
     />
-    <button disabled={@hold_up is not none}>"Add a player"</button>
+    <button disabled={@is_held_up}>"Add a player"</button>
   </form>
-  if @hold_up is some(refusal) { <p class="muted">{refusal_text(refusal)}</p> }
+  if @refusal is some(reason) {
+    if @is_held_up {
+      <p class="muted">{refusal_text(reason)}</p>
+    } else if @entered == @name {
+      <p class="refusal" role="alert">{refusal_text(reason)}</p>
+    }
+  }
+}
+
+fn refusal_for(game: Game, entrant: Entrant) -> Refusal? {
+  _ = game.offer(entrant) catch refusal { return refusal }
+  none
 }
 
 view UndoEntry(entry: Entry, game_start: Moment) {
@@ -111,6 +127,6 @@ fn entry_name(entry: Entry) -> Text {
 fn undo(take entry: Entry, game_start: Moment) {
   detail = "{entry.name} got {piles_text(entry.stack)}. Put those back in the case."
   if await dialog.confirm("Undo {entry_name(entry)}?", detail: detail, accept: "Undo it") {
-    tonight.change((it, now) => if it.evening.start == game_start { it.undo_entry(entry, now) })
+    tonight.undo_entry(entry, game_start)
   }
 }
