@@ -14,6 +14,9 @@ const round_amounts: List<F64> = List.filled_by(13 * round_figures.size, i => {
 // nearer. A step up from one chip is a doubling, so with much less a small game climbs too soon.
 const least_growth = 1.3
 
+// An amount that can be doubled to make a big blind.
+pub type SmallBlind = Int where 1 <= it <= Int.max_value() / 2
+
 // All of a level's forced bets. This is for claims, whose numbers can't overflow.
 spec fn both_blinds(small_blind: Int) -> [Int] { [small_blind, 2 * small_blind] }
 

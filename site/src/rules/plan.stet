@@ -1,7 +1,7 @@
 // Plans the levels that are still to come. A plan is never kept, but is worked out afresh from how
 // the game stands, so it follows each knockout, pause and change of finish.
 import ./bank { Bank }
-import ./blinds { big_blind, can_pay_both, neither_falls, next_blind }
+import ./blinds { SmallBlind, big_blind, can_pay_both, neither_falls, next_blind }
 import ./chips { Value }
 import ./pace
 import ./timetable { Evening, Slot }
@@ -22,6 +22,8 @@ pub data Standing {
   free_at: Moment,
   levels_since_break: Int,
   is_on_break: Bool = false,
+  // This is the next level's small blind, if the host has set it.
+  host_blind: SmallBlind? = none,
 }
 
 pub data PlannedLevel {
@@ -29,13 +31,22 @@ pub data PlannedLevel {
   follows_break: Bool,
   small_blind: Int,
   smallest_chip: Value,
+  is_set_by_host: Bool,
 }
 
 // The plan is empty once the big blind is all the chips on the table, since no more would matter.
-// But a break always has a level after it, or play would never go on.
+// But a break always has a level after it, or play would never go on, and a level that the host has
+// set is always played.
 pub fn coming_levels(standing: Standing) -> List<PlannedLevel> {
+  proved require if standing.host_blind is some(set) {
+    set >= standing.small_blind and set % standing.bank.smallest_chip() == 0
+  }
+
   claim result.is_empty()
-    == (not standing.is_on_break and 2 * standing.small_blind >= standing.bank.worth())
+    == (not standing.is_on_break
+      and standing.host_blind is none
+      and 2 * standing.small_blind >= standing.bank.worth())
+  claim marks_only(standing.host_blind, result)
   claim every level in result { is_payable(level, standing.bank) }
   claim may_all_follow(standing.small_blind, standing.bank.smallest_chip(), result)
 
@@ -52,16 +63,28 @@ pub fn coming_levels(standing: Standing) -> List<PlannedLevel> {
     invariant bank.smallest_chip()
       == (levels.last()?.smallest_chip else standing.bank.smallest_chip())
 
+    host_blind = if levels.is_empty() { standing.host_blind } else { none }
     resumes_play = standing.is_on_break and levels.is_empty()
-    if big_blind(blind) >= table_worth and not resumes_play { break }
+    if big_blind(blind) >= table_worth and not resumes_play and host_blind is none { break }
     wish = F64(blind)
       * growth(goal / F64(blind), slots.size - i, standing.evening.is_overtime(slot.starts_at))
-    if slot.follows_break { bank = without_outgrown_chips(bank, wish) }
-    blind = next_blind(blind, wish, bank.smallest_chip())
-    levels.push(level_in(slot, blind, bank.smallest_chip()))
+    if slot.follows_break { bank = without_outgrown_chips(bank, wish, host_blind) }
+    blind = host_blind else next_blind(blind, wish, bank.smallest_chip())
+    levels.push(level_in(slot, blind, bank.smallest_chip(), host_blind is not none))
   }
 
   levels
+}
+
+// If the host has set a blind, the first level has it and is marked. No other level is marked.
+pub spec fn marks_only(host_blind: SmallBlind?, levels: [PlannedLevel]) -> Bool {
+  every i in 0..levels.size {
+    if i == 0 and host_blind is some(set) {
+      levels[i].is_set_by_host and levels[i].small_blind == set
+    } else {
+      not levels[i].is_set_by_host
+    }
+  }
 }
 
 // Each blind is a whole number of the level's smallest chip, and that's a chip that players have.
@@ -91,12 +114,18 @@ spec fn may_follow(small_blind: Int, smallest_chip: Int, next: PlannedLevel) -> 
     }
 }
 
-fn level_in(slot: Slot, small_blind: Int, smallest_chip: Value) -> PlannedLevel {
+fn level_in(
+  slot: Slot,
+  small_blind: Int,
+  smallest_chip: Value,
+  is_set_by_host: Bool,
+) -> PlannedLevel {
   PlannedLevel {
     starts_at: slot.starts_at,
     follows_break: slot.follows_break,
     small_blind,
     smallest_chip,
+    is_set_by_host,
   }
 }
 
@@ -106,13 +135,19 @@ fn growth(needed: F64, levels_left: Int, is_overtime: Bool) -> F64 {
   needed.pow(1.0 / F64(levels_left)).clamp(gentlest, steepest_growth)
 }
 
-// Retires as many colors as the blinds have outgrown and the case can pay for.
-fn without_outgrown_chips(bank: Bank, wish: F64) -> Bank {
+// Retires as many colors as the blinds have outgrown and the case can pay for. A blind that the
+// host has set takes the place of the wish, and keeps any color that's needed to pay it.
+fn without_outgrown_chips(bank: Bank, wish: F64, host_blind: SmallBlind?) -> Bank {
   claim result.smallest_chip() >= bank.smallest_chip()
   claim every stock in result.stocks { has_chip(bank, stock.value) }
 
   for colors in reverse 1..bank.stocks.size {
-    is_outgrown = wish >= chips_in_a_blind * F64(bank.stocks[colors].value)
+    chip = bank.stocks[colors].value
+    is_outgrown = match host_blind {
+      some(set) => F64(set) >= chips_in_a_blind * F64(chip) and set % chip == 0
+      none => wish >= chips_in_a_blind * F64(chip)
+    }
+
     if is_outgrown and bank.can_offer_exchange(colors) { return bank.forecast(colors) }
   }
 

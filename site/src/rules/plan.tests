@@ -1,4 +1,4 @@
-import ./bank { Stock }
+import ./bank { PlayerCount, Stock }
 import ./chips { Piles }
 import ./deal
 import ./samples { case_of, evening_of, minute, sample_bank, tournament_case }
@@ -75,4 +75,73 @@ test "tens aren't left to make change for 25s" {
   after_breaks = coming_levels(standing).filter(level => level.follows_break)
   expect after_breaks[0].small_blind >= 20
   expect after_breaks.map(level => level.smallest_chip) == [5, 25]
+}
+
+test "the levels after one that the host has set go on from it, toward the same finish" {
+  standing = Standing { ..opening(tournament_case(), 8, 240), host_blind: 100 }
+  expect outline(standing) == "100 150 [100] 200 300 400 [100] 500 600 800 [500] 1000 1000"
+  expect coming_levels(standing).map(level => level.is_set_by_host)
+    == [true] + List.filled(9, false)
+}
+
+test "a break retires the chips that the host's blind has outgrown, unless they're needed to pay it" {
+  standing = Standing { ..halfway(6), free_at: minute(130), levels_since_break: 3 }
+  first_levels = [150, 200, 250, 1000, 1100, 1125].map(host_blind => {
+    first = coming_levels(Standing { ..standing, host_blind: SmallBlind(host_blind) })[0]
+    (first.small_blind, Int(first.smallest_chip))
+  })
+
+  expect first_levels == [(150, 25), (200, 100), (250, 25), (1000, 500), (1100, 100), (1125, 25)]
+}
+
+test "a level that the host has set is planned, even if the big blind is already all the chips" {
+  expect outline(Standing { ..halfway(2), small_blind: 20_000, host_blind: 20_025 }) == "20025"
+}
+
+// This is the planner as it was before the host could set a blind, so don't merge it with the code.
+fn clocks_own_plan(standing: Standing) -> List<PlannedLevel> {
+  (evening, worth) = (standing.evening, standing.bank.worth())
+  slots = evening.slots(standing.free_at, standing.levels_since_break)
+  expected = pace.expected_players(standing.bank.players, evening.progress(slots[0].starts_at))
+  goal = pace.closing_blind(worth, standing.players_left, expected)
+
+  var levels = List<PlannedLevel>(), bank = copy standing.bank, blind = standing.small_blind
+  for i, slot in slots {
+    if 2 * blind >= worth and not (standing.is_on_break and i == 0) { break }
+    wish =
+      F64(blind) * growth(goal / F64(blind), slots.size - i, evening.is_overtime(slot.starts_at))
+    for colors in reverse 1..bank.stocks.size {
+      is_outgrown = wish >= 1.6 * F64(bank.stocks[colors].value)
+      if slot.follows_break and is_outgrown and bank.can_offer_exchange(colors) {
+        bank = bank.forecast(colors)
+        break
+      }
+    }
+
+    blind = next_blind(blind, wish, bank.smallest_chip())
+    levels.push(level_in(slot, blind, bank.smallest_chip(), false))
+  }
+
+  levels
+}
+
+test "with nothing set, the plan is as it always was" (
+  players: PlayerCount,
+  out: u8,
+  length: u8,
+  elapsed: u8,
+  doublings: u8,
+  played: u8,
+) {
+  start = opening(tournament_case(), players, 30 + 2 * Int(length))
+  standing = Standing {
+    ..start,
+    players_left: players - Int(out) % (players - 1),
+    small_blind: start.small_blind * 2.pow(Int(doublings) % 13),
+    free_at: minute(2 * Int(elapsed)),
+    levels_since_break: Int(played) % 6,
+    is_on_break: played % 6 == 0,
+  }
+
+  expect coming_levels(standing) == clocks_own_plan(standing)
 }
