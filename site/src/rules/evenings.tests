@@ -1,6 +1,7 @@
 // Plays whole evenings with a host who does things at random, and counts the chips independently.
 import json
 import ./bank { PlayerCount }
+import ./blinds { SmallBlind }
 import ./chips { Count, Pile, Piles }
 import ./deal
 import ./entries { Entrant, LastLevel, Refusal, Terms }
@@ -25,6 +26,8 @@ type Step =
   | rebuy(u8)
   | late_arrival
   | undo_entry
+  | set_blind(u8)
+  | let_clock_choose
 
 type Values = tournament | dimes | no_nickels | awkward
 
@@ -47,6 +50,7 @@ type Room {
   last_entry_level: Int,
   // For each entry that can still be undone, this has the game before it and the chips it took.
   recent: List<(Game, List<Pile>)> = [],
+  host_blinds: Map<Int, Int> = Map(),  // These are the small blinds that were set, by position.
 }
 
 fn Room.take_step(edit self, step: Step) {
@@ -68,6 +72,8 @@ fn Room.take_step(edit self, step: Step) {
     :rebuy(number) => @rebuy(number)
     :late_arrival => @enter(:late_arrival(@game.roster.newcomer_name("")))
     :undo_entry => @undo_entry()
+    :set_blind(rise) => @set_blind(rise)
+    :let_clock_choose => @let_clock_choose()
     :trade_all(count) => {
       for _ in 0..@game.bank.players { @trade(count) }
       @game.finish_exchange(@now)
@@ -123,6 +129,24 @@ fn Room.undo_a_win(edit self, delay: Duration) {
 
   expect @game.levels == before.levels and @game.phase == before.phase
   expect @game.timer.time_left(@now) == left and @game.timer.is_paused() == before.timer.is_paused()
+}
+
+// Tries an amount near the last level's, which may be lower, or between two that can be paid.
+fn Room.set_blind(edit self, rise: u8) {
+  (before, chip) = (copy @game, @game.bank.smallest_chip())
+  amount = max(before.small_blind() + (Int(rise) % 32 - 2) * chip + Int(rise) / 240, 1)
+  is_fit = amount >= before.small_blind()
+    and amount % chip == 0
+    and not before.coming_levels(@now).is_empty()
+    and not (before.phase is :exchanging(exchange) and amount % exchange.new_chip().value != 0)
+
+  expect @game.set_next_blind(SmallBlind(amount), before.levels, @now) == is_fit
+  if is_fit { @host_blinds[before.levels.size] = amount } else { expect @game == before }
+}
+
+fn Room.let_clock_choose(edit self) {
+  @game.let_clock_choose(copy @game.levels)
+  if not @game.is_over() { _ = @host_blinds.swap_remove(@game.levels.size) }
 }
 
 fn Room.seat(self, number: u8) -> Size { Int(number) % @game.bank.players }
@@ -236,11 +260,22 @@ fn Room.check(self) {
     expect @game.bank.stocks.all(stock => @in_case.get(stock.value) == stock.in_case())
   }
 
-  // However late it gets, no level is a shock.
+  // However late it gets, no level is a shock, unless it's just what the host set.
   levels = @game.all_levels(@now)
   for i in 1..levels.size {
-    expect levels[i].small_blind <= 3 * levels[i - 1].small_blind
+    match @host_blinds.get(i) {
+      some(set) => expect levels[i].small_blind == set
+      none => expect levels[i].small_blind <= 3 * levels[i - 1].small_blind
+    }
+
     expect levels[i].starts_at >= levels[i - 1].starts_at + @game.evening.level_length()
+  }
+
+  // A level that she set is in the plan, and only that one is marked.
+  expect @game.is_over() or @host_blinds.all((position, _) => position < levels.size)
+  for i, level in @game.coming_levels(@now) {
+    expect level.is_set_by_host == @host_blinds.has(@game.levels.size + i)
+    expect level.small_blind % level.smallest_chip == 0
   }
 
   // One player fewer never makes the next level dearer.
@@ -303,6 +338,20 @@ test "entries and exchanges share a small case all evening, and there's always e
       room.take_step(step)
       room.check()
       expect room.game.bank.has_enough_change()
+    }
+  }
+}
+
+// Nor do they often set a blind just before an exchange, or in one.
+test "blinds that are set at every stage are the ones that are played, whatever becomes of the chips" {
+  var room = open_room(case_for(each(Values.all), 200), 8, 240, 12)
+  (rise, way_out) = (each(2, 3, 5, 6, 22), each(Step.trade_all(255), :skip_exchange))
+  is_set_again = each(false, true)
+  for stage in 0..16 {
+    if is_set_again or room.game.host_blind is none { room.take_step(:set_blind(u8(rise))) }
+    for step in [Step.rebuy(u8(stage)), way_out, :later, :undo_entry, :wait_for_next] {
+      room.take_step(step)
+      room.check()
     }
   }
 }

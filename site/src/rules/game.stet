@@ -1,7 +1,7 @@
 // A tournament that's under way. Whatever the page does to one goes through these methods.
 import json { Json }
 import ./bank { Bank, Stock, can_break_any_chip }
-import ./blinds { can_pay_both, neither_falls }
+import ./blinds { SmallBlind, can_pay_both, neither_falls }
 import ./chips { Count, Value }
 import ./entries { Entrant, Entry, Offer, Refusal, Terms }
 import ./exchange { Exchange, Swap }
@@ -21,6 +21,9 @@ pub Phase is Json
 // The levels that were planned when the clock started, for comparing later plans with.
 pub data OpeningPlan is Json { evening: Evening, levels: List<Level> }
 
+// Why the host can't set the next level's blinds at some amount.
+pub type BlindRefusal = too_late | falls(least: Int) | unpayable(chip: Value)
+
 pub type Game {
   pub readonly bank: Bank,
   pub readonly roster: Roster,
@@ -36,6 +39,8 @@ pub type Game {
   pub readonly entry_terms: Terms? = none,
   // These are the entries since the last knockout, Bring back or exchange, with the latest last.
   pub readonly undoable: List<Entry> = [],
+  // This is the next level's small blind, if the host has set it.
+  pub readonly host_blind: SmallBlind? = none,
 }
   claim not @levels.is_empty() and @roster.names.size == @bank.players
   claim if @phase is :exchanging(exchange) { exchange.bank == @bank }
@@ -58,6 +63,23 @@ pub type Game {
   claim every i in 1..@levels.size { @levels[i - 1].small_blind <= @levels[i].small_blind }
   // The running blinds can be paid exactly, in the smallest chip that's still on the table.
   claim if @phase is :playing { can_pay(@bank, @levels[@levels.size - 1].small_blind) }
+  // Blinds that the host has set don't fall, and can be paid whether or not an exchange is
+  // finished.
+  claim if @host_blind is some(set) {
+    set >= @levels[@levels.size - 1].small_blind
+      and can_pay(@bank, set)
+      and if @phase is :exchanging(exchange) { set % exchange.new_chip().value == 0 }
+  }
+  // Unless she changes or clears them, they stay until the next level begins with just those. Then
+  // nothing is set.
+  claim every pub method except [set_next_blind, let_clock_choose] {
+    if @levels.size == old @levels.size {
+      @host_blind == old @host_blind
+    } else {
+      @host_blind is none
+        and if old @host_blind is some(set) { @levels[old @levels.size].small_blind == set }
+    }
+  }
   // A level that has begun never changes, and nor does the length of a level.
   claim every method {
     (old @levels).is_prefix_of(@levels) and @evening.level_minutes == old @evening.level_minutes
@@ -168,6 +190,7 @@ pub fn Game.new(bank: Bank, names: [Text], evening: Evening, entry_terms: Terms?
   claim result.bank == bank and result.evening == evening and result.phase is :playing
   claim result.levels == [Level { small_blind: bank.stocks[0].value, starts_at: evening.start }]
   claim result.timer.runs_until(result.full_end(0)) and result.entry_terms == entry_terms
+  claim result.host_blind is none
 
   var game = Game {
     bank,
@@ -198,9 +221,10 @@ fn Game.won_at(self) -> Moment? {
   if @is_over() { @roster.knockouts.last()?.at } else { none }
 }
 
-// Levels run out only when someone has won, or the running big blind is all the chips.
+// Levels run out only when someone has won, or the running big blind is all the chips and the host
+// hasn't set another.
 spec fn Game.has_no_more_levels(self) -> Bool {
-  @is_over() or (@phase is :playing and 2 * @small_blind() >= @bank.worth())
+  @is_over() or (@phase is :playing and @host_blind is none and 2 * @small_blind() >= @bank.worth())
 }
 
 // If the clock is paused, this supposes that it's about to go on.
@@ -216,6 +240,7 @@ pub fn Game.coming_levels(self, now: Moment) -> List<PlannedLevel> {
   }
 
   claim result.is_empty() == @has_no_more_levels()
+  claim plan.marks_only(@host_blind, result)
 
   if @is_over() { return [] }
   plan.coming_levels(Standing {
@@ -226,6 +251,7 @@ pub fn Game.coming_levels(self, now: Moment) -> List<PlannedLevel> {
     free_at: now + @timer.time_left(now),
     levels_since_break: @levels_since_break,
     is_on_break: @phase is not :playing,
+    host_blind: @host_blind,
   })
 }
 
@@ -308,6 +334,7 @@ fn Game.begin_level(edit self, small_blind: Int, at: Moment) {
   @phase = :playing
   @timer = Timer(at + @evening.level_length())
   @levels_since_break += 1
+  @host_blind = none
 }
 
 fn break_for(bank: Bank, smallest_chip: Value) -> Phase {
@@ -412,6 +439,7 @@ spec fn Game.can_end_break(self, small_blind: Int) -> Bool {
     and not @is_over()
     and neither_falls(@small_blind(), small_blind)
     and can_pay_both(small_blind, @bank.smallest_chip())
+    and if @host_blind is some(set) { small_blind == set }
 }
 
 // Begins the next level at the small blind that the table was shown. Planning it again for the
@@ -426,6 +454,7 @@ pub fn Game.end_break(edit self, shown: Int, now: Moment) {
   }
 
   // A tab that has fallen behind may show blinds that can no longer follow.
+  if @host_blind is some(set) and shown != set { return }
   if @phase is :resting and not @is_over() and shown >= @small_blind() and can_pay(@bank, shown) {
     @begin_level(shown, now)
   }
@@ -438,6 +467,69 @@ pub proof fn a_break_keeps_its_word(game: Game, read_at: Moment) {
   claim if game.coming_levels(read_at) returns coming {
     coming.first() is some(next) and game.can_end_break(next.small_blind)
   }
+}
+
+// Whether the level after these has yet to begin, and is to be played.
+pub fn Game.is_still_to_follow(self, shown: [Level], now: Moment) -> Bool {
+  claim result == (@levels == shown and not @has_no_more_levels())
+
+  @levels == shown and not @coming_levels(now).is_empty()
+}
+
+// Says why the level after those that the host was shown can't have this small blind.
+pub fn Game.blind_refusal(self, small_blind: Int, shown: [Level], now: Moment) -> BlindRefusal? {
+  claim (result is none)
+    == (@levels == shown
+      and not @has_no_more_levels()
+      and neither_falls(@small_blind(), small_blind)
+      and can_pay_both(small_blind, @bank.smallest_chip())
+      and can_pay_both(small_blind, @lasting_bank().smallest_chip()))
+
+  if not @is_still_to_follow(shown, now) { return :too_late }
+  chip = if @phase is :exchanging(exchange) {
+    exchange.new_chip().value
+  } else {
+    @bank.smallest_chip()
+  }
+
+  if small_blind < @small_blind() { return :falls(least: @small_blind().ceil_div(chip) * chip) }
+  if small_blind % chip != 0 { return :unpayable(chip) }
+
+  // An exchange may be put off, and an earlier version dealt 10s that can't make change for a 25.
+  if not can_pay(@bank, small_blind) { return :unpayable(@bank.smallest_chip()) }
+  none
+}
+
+// Sets the blinds of the level after those that the host was shown.
+pub fn Game.set_next_blind(
+  edit self,
+  small_blind: SmallBlind,
+  shown: [Level],
+  now: Moment,
+) -> ignorable Bool {
+  claim if (old self).blind_refusal(small_blind, shown, now) returns refusal {
+    result == (refusal is none)
+  }
+
+  claim identical(self, Game {
+    ..old self,
+    host_blind: if result { small_blind } else { old @host_blind },
+  })
+
+  if @blind_refusal(small_blind, shown, now) is not none { return false }
+  @host_blind = small_blind
+  true
+}
+
+// Goes back to the clock's own plan for the level after those that the host was shown.
+pub fn Game.let_clock_choose(edit self, shown: [Level]) {
+  claim if @levels == shown and not @is_over() {
+    identical(self, Game { ..old self, host_blind: none })
+  } else {
+    identical(self, old self)
+  }
+
+  if @levels == shown and not @is_over() { @host_blind = none }
 }
 
 pub fn Game.serve(edit self, seat: Size, counts: [Count]) {
