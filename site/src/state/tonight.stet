@@ -1,8 +1,9 @@
 // Tonight's game. It's saved at each change, so it survives a reload and is the same in every tab.
 import json { Json }
 import storage
+import ../rules/blinds { SmallBlind }
 import ../rules/entries { Entry, Offer }
-import ../rules/game { Game }
+import ../rules/game { Game, Level }
 import ../rules/plan { PlannedLevel }
 import ../rules/timetable { Evening }
 
@@ -84,6 +85,27 @@ pub fn undo_entry(shown: Entry, game_start: Moment) {
   change((it, moment) => {
     it.advance(moment)
     if it.evening.start == game_start { it.undo_entry(shown, moment) }
+  })
+}
+
+// Returns false if the blinds are refused, as they are once the level that she meant has begun.
+pub fn set_next_blind(small_blind: SmallBlind, shown: [Level]) -> Bool {
+  catch_up()
+  moment = @now
+  is_set = @saved.change(it => {
+    edit current = it.game else return false
+    current.advance(moment)
+    current.set_next_blind(small_blind, shown, moment)
+  })
+
+  catch_up()
+  is_set
+}
+
+pub fn let_clock_choose(shown: [Level]) {
+  change((it, moment) => {
+    it.advance(moment)
+    it.let_clock_choose(shown)
   })
 }
 

@@ -14,7 +14,6 @@
 .board { container-type: inline-size; text-align: center; }
 .board .eyebrow { font-size: max(0.8rem, 1.7cqi); }
 .blinds { font-weight: 700; letter-spacing: -0.02em; line-height: 1.15; white-space: nowrap; }
-.next { color: var(--primary); font-size: max(1.2rem, 4.2cqi); }
 
 .figures {
   display: grid;

@@ -6,6 +6,7 @@ import ../state/tonight
 import ./chip { Chip }
 import ./dial { Dial }
 import ./exchange_panel { ExchangePanel }
+import ./next_blinds { NextBlinds }
 import ./outlook { Outlook }
 import ./players { Players }
 import ./words { blinds_text, countdown }
@@ -21,7 +22,9 @@ pub view ClockScreen(game: Game) {
       if game.phase is :exchanging(exchange) {
         <ExchangePanel key={game.levels.size} game={game} exchange={exchange}/>
       } else {
-        <div class="board"><Blinds game={game}/><Figures game={game}/></div>
+        <div class="board">
+          <Blinds game={game}/><NextBlinds game={game}/><Figures game={game}/>
+        </div>
       }
     </div>
     <div class="desk" class.has-entries={game.entry_terms is not none}>
@@ -88,16 +91,6 @@ view Blinds(game: Game) {
       if is_playing { "Blinds" } else { "After the break" }
     </p>
     <p class="blinds" style.font-size="{min(180 / shown.size, 19)}cqi">{shown}</p>
-    if is_playing {
-      <p class="next">
-        match next {
-          some(level)
-            if level.follows_break => "Next: a break, then {blinds_text(level.small_blind)}"
-          some(level) => "Next: {blinds_text(level.small_blind)}"
-          none => "These blinds stay until someone wins."
-        }
-      </p>
-    }
   </div>
 }
 

@@ -34,6 +34,12 @@ pub fn clock_face(tab: BrowserTab) -> Text {
   shown(tab, "h1, [role=timer], .blinds, .next").join(" | ")
 }
 
+pub fn schedule(tab: BrowserTab) -> List<Text> {
+  var lines = List<Text>()
+  for cells in shown(tab, ".schedule tbody tr > *").chunks(3) { lines.push(cells.join(", ")) }
+  lines
+}
+
 pub fn start_with_entries(
   preset: Str = "500 set",
   players: Int = 8,

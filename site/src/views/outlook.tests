@@ -1,14 +1,8 @@
 import test_tabs { BrowserTab, css, open_tab }
 import ../state/speaker { Speaker }
-import ./host { SilentSpeaker, clock_face, come_back_after, shown, start_game }
+import ./host { SilentSpeaker, clock_face, come_back_after, schedule, shown, start_game }
 
 with test_tabs, Speaker = SilentSpeaker {}
-
-fn schedule(tab: BrowserTab) -> List<Text> {
-  var lines = List<Text>()
-  for cells in shown(tab, ".schedule tbody tr > *").chunks(3) { lines.push(cells.join(", ")) }
-  lines
-}
 
 test "the schedule that's previewed is the one that the game starts with" {
   tab = open_tab("/")

@@ -4,9 +4,17 @@ import locale
 import extra/data_table
 import ../rules/game { Game }
 import ../rules/plan { PlannedLevel }
-import ./words { blinds_text, chips_name }
+import ./words { blinds_text, chips_name, host_mark }
 
-data Line { id: Text, starts: Text, stage: Text, detail: Text, is_break: Bool = false }
+data Line {
+  id: Text,
+  starts: Text,
+  stage: Text,
+  detail: Text,
+  is_break: Bool = false,
+  is_set_by_host: Bool = false,
+}
+
 Line is fields.Fields
 
 fn lines_for(game: Game, coming: [PlannedLevel]) -> List<Line> {
@@ -17,9 +25,9 @@ fn lines_for(game: Game, coming: [PlannedLevel]) -> List<Line> {
 
   for i, level in coming {
     if level.follows_break { lines.push(break_line(game, smallest_chip, level, i)) }
-    lines.push(
+    line =
       level_line(game.levels.size + i + 1, locale.moment_time(level.starts_at), level.small_blind)
-    )
+    lines.push(Line { ..line, is_set_by_host: level.is_set_by_host })
     smallest_chip = level.smallest_chip
   }
 
@@ -62,6 +70,9 @@ pub view Schedule(game: Game, coming: [PlannedLevel]) {
   <data_table.Table table={@table} label="Schedule" class="schedule" cards={false}>
     view cell(line, field) {
       <span class.on-break={line.is_break}>{@table.cell_text(line, field)}</span>
+      if line.is_set_by_host and field == "detail" {
+        " " <span class="badge primary">{host_mark}</span>
+      }
     }
   </data_table.Table>
 }

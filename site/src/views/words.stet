@@ -4,6 +4,8 @@ import ../rules/blinds { big_blind }
 import ../rules/chips { Pile }
 import ../rules/entries { Refusal }
 
+pub const host_mark = "set by you"
+
 pub fn blinds_text(small_blind: Int) -> Text {
   // A figure that was shortened, as 1,250 to 1.3k, might not be one that the chips can pay.
   claim result == "{small_blind.with_commas()} / {(2 * small_blind).with_commas()}"

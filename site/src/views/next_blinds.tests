@@ -1,0 +1,161 @@
+import test_tabs { BrowserTab, css, open_tab, wait }
+import ../state/speaker { Speaker }
+import ./host { SilentSpeaker, clock_face, come_back_after, schedule, shown, start_with_entries }
+
+with test_tabs, Speaker = SilentSpeaker {}
+
+// The game that the form first offers, some time after its start at 9:00 AM.
+fn game_after(time: Duration) -> BrowserTab {
+  tab = open_tab("/")
+  tab.click("Start the clock")
+  come_back_after(tab, time)
+}
+
+fn type_blind(tab: BrowserTab, amount: Str) { tab.type(css(".set-blinds input"), amount) }
+
+fn set_blind(tab: BrowserTab, amount: Str) {
+  tab.click("Change")
+  type_blind(tab, amount)
+  tab.click("Set")
+}
+
+// The line that announces the next blinds, and their mark.
+fn announced(tab: BrowserTab) -> Text { shown(tab, ".next, .next-blinds .badge").join(", ") }
+
+fn advice(tab: BrowserTab) -> Text { shown(tab, ".set-blinds [role=alert]").join(" ") }
+
+test "blinds that are set are announced, scheduled and played, and then the clock chooses again" {
+  tab = game_after(5m)
+  expect announced(tab) == "Next: 50 / 100" and not tab.is_visible("Let the clock choose")
+  tab.click("Change")
+  expect tab.is_focused("Small blind for level 2")
+  type_blind(tab, "100")
+  expect shown(tab, ".typed-blinds") == ["100 / 200"] and schedule(tab)[1] == "9:20 AM, 2, 50 / 100"
+  tab.click("Set")
+  expect announced(tab) == "Next: 100 / 200, set by you"
+  expect tab.is_focused("Change") and not tab.is_visible("Set")
+  expect schedule(tab)[..3]
+    == ["Now, 1, 25 / 50", "9:20 AM, 2, 100 / 200 set by you", "9:40 AM, 3, 150 / 300"]
+
+  // The plot is 300 high for a big blind of 2,000.
+  expect tab.attribute(css(".bar:nth-of-type(2)"), "height")?.to_float() == 30.0
+
+  later = come_back_after(tab, 15m - 5s)
+  wait(5s)
+  expect clock_face(later) == "Level 2 | 20:00 | 100 / 200 | Next: 150 / 300"
+  expect not later.screen().contains("set by you")
+}
+
+test "the table can have one more level at the same blinds" {
+  tab = game_after(25m)
+  set_blind(tab, "50")
+  later = come_back_after(tab, 15m)
+  expect clock_face(later).starts_with("Level 3 | 20:00 | 50 / 100 |")
+  expect schedule(later)[2] == "10:10 AM, 4, 75 / 150"
+}
+
+test "knockouts, a moved finish and a pause steer the later levels, and leave the set one alone" {
+  first = game_after(5m)
+  set_blind(first, "100")
+  for seat in 1..=4 { first.click("Knock out Seat {seat}") }
+  for _ in 0..2 { first.click("15 min later") }
+  expect schedule(first)[1] == "9:20 AM, 2, 100 / 200 set by you"
+  expect schedule(first).last() == "1:10 PM, 12, 400 / 800"
+
+  pausing = come_back_after(first, 5m)
+  pausing.click("Pause")
+  resuming = come_back_after(pausing, 5m)
+  resuming.click("Resume")
+  expect schedule(resuming)[1] == "9:25 AM, 2, 100 / 200 set by you"
+  expect clock_face(come_back_after(resuming, 10m)).starts_with("Level 2 | 20:00 | 100 / 200 |")
+}
+
+test "the blinds can be changed again, or left to the clock, paused or not" {
+  tab = game_after(5m)
+  if each(false, true) { tab.click("Pause") }
+  (plan, saved) = (schedule(tab), tab.stored(:local, "tonight"))
+  set_blind(tab, "100")
+  set_blind(tab, "125")
+  expect announced(tab) == "Next: 125 / 250, set by you"
+  tab.click("Let the clock choose")
+  expect announced(tab) == "Next: 50 / 100" and schedule(tab) == plan
+  expect tab.stored(:local, "tonight") == saved and tab.is_focused("Change")
+}
+
+test "the blinds after a break can be set before it and in it, and ending it starts them" {
+  first = game_after(45m)
+  expect announced(first) == "Next: a break, then 100 / 200"
+  set_blind(first, "125")
+  expect announced(first) == "Next: a break, then 125 / 250, set by you"
+  tab = come_back_after(first, 20m)
+  expect clock_face(tab) == "Break | 5:00 | 125 / 250" and announced(tab) == "set by you"
+  set_blind(tab, "200")
+  tab.click("End the break")
+  expect clock_face(tab).starts_with("Level 4 | 20:00 | 200 / 400 |")
+}
+
+test "an amount that can't be set is refused with what to type instead, and Cancel changes nothing" {
+  tab = game_after(5m)
+  tab.click("Change")
+  (not_whole, too_large) = (
+    "Type a whole number, such as 50.",
+    "That's too large for the clock to count. Type a smaller amount.",
+  )
+
+  for (typed, line) in [
+    ("", not_whole),
+    ("abc", not_whole),
+    ("62.5", not_whole),
+    ("62,5", not_whole),
+    ("0", "Blinds never fall. Type 25 or more."),
+    ("-50", "Blinds never fall. Type 25 or more."),
+    ("60", "The chips can't pay that exactly. Type a multiple of 25."),
+    ("5,000,000,000,000,000,000", too_large),
+    ("100000000000000000000", too_large),
+  ] {
+    type_blind(tab, typed)
+    expect advice(tab) == ""
+    tab.click("Set")
+    expect advice(tab) == line
+  }
+
+  type_blind(tab, "100")
+  if each(false, true) { tab.click("Cancel") } else { tab.press("escape") }
+  expect announced(tab) == "Next: 50 / 100" and not tab.is_visible("Set")
+  set_blind(tab, "1,000")
+  expect announced(tab) == "Next: 1,000 / 2,000, set by you"
+}
+
+test "set blinds outlast a reload, and begin while the page is closed" {
+  tab = game_after(5m)
+  set_blind(tab, "100")
+  tab.reload()
+  expect announced(tab) == "Next: 100 / 200, set by you"
+  expect clock_face(come_back_after(tab, 20m)).starts_with("Level 2 | 15:00 | 100 / 200 |")
+}
+
+test "a rehearsal skips ahead to the blinds that were set" {
+  tab = open_tab("/")
+  tab.click("Rehearse it first")
+  set_blind(tab, "100")
+  tab.click("Skip ahead")
+  expect clock_face(tab).starts_with("Level 2 | 20:00 | 100 / 200 |")
+}
+
+test "entries, and undoing them, leave set blinds alone" {
+  tab = come_back_after(start_with_entries(), 5m)
+  set_blind(tab, "100")
+  for _ in 0..4 {
+    tab.click("Add a player")
+    tab.click("Hand over")
+    expect announced(tab) == "Next: 100 / 200, set by you"
+  }
+
+  for seat in reverse 9..=12 {
+    tab.click("Undo Seat {seat}'s arrival")
+    tab.click("Undo it")
+    expect announced(tab) == "Next: 100 / 200, set by you"
+  }
+
+  expect tab.is_visible("8 of 8")
+}
