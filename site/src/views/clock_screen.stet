@@ -20,7 +20,12 @@ pub view ClockScreen(game: Game) {
     <div class="stage">
       <div class="clock"><Dial game={game}/><Controls game={game}/></div>
       if game.phase is :exchanging(exchange) {
-        <ExchangePanel key={game.levels.size} game={game} exchange={exchange}/>
+        <div class="panels">
+          // The clock's own blinds depend on how the exchange ends, so only the host's are
+          // announced.
+          if game.host_blind is not none { <div class="board"><NextBlinds game={game}/></div> }
+          <ExchangePanel key={game.levels.size} game={game} exchange={exchange}/>
+        </div>
       } else {
         <div class="board">
           <Blinds game={game}/><NextBlinds game={game}/><Figures game={game}/>

@@ -2,6 +2,7 @@
 .next-blinds > .row, [role="status"].row { justify-content: center; }
 [role="status"].row:empty { display: contents; }
 .next { color: var(--primary); font-size: max(1.2rem, 4.2cqi); overflow-wrap: anywhere; }
+.next-blinds > .row > button { border: 1px solid var(--input); }
 .badge { font-size: max(0.85rem, 1.7cqi); }
 
 .set-blinds {

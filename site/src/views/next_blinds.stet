@@ -32,7 +32,7 @@ pub view NextBlinds(game: Game) {
       if next is some(level) {
         <button id="change-blinds" on.click={@editing_after = game.levels}>"Change"</button>
         if level.is_set_by_host {
-          <button class="ghost" on.click={clear()}>"Let the clock choose"</button>
+          <button on.click={clear()}>"Let the clock choose"</button>
         }
       }
     </div>
@@ -85,11 +85,20 @@ view BlindsForm(game: Game, shown: [Level], on.close) {
     <p class="typed-blinds" role="status">
       if @amount is some(small_blind) { {blinds_text(small_blind)} }
     </p>
+    if @amount is some(small_blind) and keeps_small_chips(small_blind, game, shown, tonight.now) {
+      <p class="muted">"The break won't retire the small chips that are needed to pay these."</p>
+    }
     <div class="row">
       <button class="primary" disabled={@is_too_late}>"Set"</button>
       <button type="button" on.click={on.close()}>"Cancel"</button>
     </div>
   </form>
+}
+
+// Whether setting this would hold back an exchange that's in the schedule.
+fn keeps_small_chips(small_blind: Int, game: Game, shown: [Level], now: Moment) -> Bool {
+  next = game.coming_levels(now).first() else return false
+  game.blind_refusal(small_blind, shown, now) is none and small_blind % next.smallest_chip != 0
 }
 
 // Says what to type instead, if this can't be set.

@@ -159,3 +159,57 @@ test "entries, and undoing them, leave set blinds alone" {
 
   expect tab.is_visible("8 of 8")
 }
+
+test "blinds that need the 25s keep them through the break, and the form says so" {
+  tab = game_after(115m)
+  note = "The break won't retire the small chips that are needed to pay these."
+  expect schedule(tab)[1] == "11:10 AM, Break, Retire green 25s"
+  tab.click("Change")
+  for (typed, is_noted) in [("300", false), ("260", false), ("250", true)] {
+    type_blind(tab, typed)
+    expect tab.is_visible(note) == is_noted
+  }
+
+  tab.click("Set")
+  expect schedule(tab)[1..3] == ["11:10 AM, Break, ", "11:20 AM, 7, 250 / 500 set by you"]
+  later = come_back_after(tab, 25m)
+  expect clock_face(later).starts_with("Level 7 | 20:00 | 250 / 500 |")
+  expect shown(later, ".in-play .sr-only")[0] == "green 25"
+}
+
+// With this amount set, the 25s are retired at 11:10 AM.
+fn exchange_with_400_set() -> BrowserTab {
+  tab = game_after(115m)
+  set_blind(tab, "400")
+  come_back_after(tab, 15m)
+}
+
+test "set blinds can be changed in an exchange, and begin when it ends, however late" {
+  first = exchange_with_400_set()
+  expect first.is_visible("Retire the green 25s")
+  expect announced(first) == "Next: 400 / 800, set by you"
+  set_blind(first, "425")
+  expect advice(first) == "The chips can't pay that exactly. Type a multiple of 100."
+  set_blind(first, "500")
+
+  tab = come_back_after(first, 30m)
+  if each(false, true) {
+    tab.click("Keep them for now")
+  } else {
+    for _ in 0..8 {
+      tab.type("How many green", "8")
+      tab.press("enter")
+    }
+
+    tab.click("Finish the exchange")
+  }
+
+  expect clock_face(tab).starts_with("Level 7 | 20:00 | 500 / 1,000 |")
+}
+
+test "an exchange announces nothing once the blinds are left to the clock" {
+  tab = exchange_with_400_set()
+  tab.click("Let the clock choose")
+  expect tab.is_visible("Retire the green 25s") and announced(tab) == ""
+  expect not tab.is_visible("Change") and not tab.screen().contains("set by you")
+}
