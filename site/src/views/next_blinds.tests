@@ -1,4 +1,4 @@
-import test_tabs { BrowserTab, css, open_tab, wait }
+import test_tabs { BrowserTab, css, open_blank_tab, open_tab, wait }
 import ../state/speaker { Speaker }
 import ./host { SilentSpeaker, clock_face, come_back_after, schedule, shown, start_with_entries }
 
@@ -212,4 +212,94 @@ test "an exchange announces nothing once the blinds are left to the clock" {
   tab.click("Let the clock choose")
   expect tab.is_visible("Retire the green 25s") and announced(tab) == ""
   expect not tab.is_visible("Change") and not tab.screen().contains("set by you")
+}
+
+test "a form that's open when its level begins sets nothing, and says why" {
+  tab = game_after(19m + 55s)
+  tab.click("Change")
+  type_blind(tab, "200")
+  wait(5s)
+  expect advice(tab) == "It's too late to set the blinds for level 2." and tab.is_disabled("Set")
+  tab.press("enter")
+  expect clock_face(tab) == "Level 2 | 20:00 | 50 / 100 | Next: 75 / 150"
+  tab.click("Change")
+  expect tab.value("Small blind for level 3") == "" and advice(tab) == ""
+}
+
+test "a form that's open when a break begins still sets the level after it" {
+  tab = game_after(59m + 55s)
+  tab.click("Change")
+  type_blind(tab, "125")
+  wait(5s)
+  tab.click("Set")
+  expect clock_face(tab) == "Break | 10:00 | 125 / 250" and announced(tab) == "set by you"
+}
+
+// Does something to the game in another tab, which this one doesn't hear of.
+fn unheard_by(tab: BrowserTab, steps: fn(BrowserTab)) {
+  elsewhere = open_tab("/", browser: "elsewhere")
+  elsewhere.store(:local, "tonight", tab.stored(:local, "tonight"))
+  steps(elsewhere)
+  tab.store(:local, "tonight", elsewhere.stored(:local, "tonight"), is_heard: false)
+}
+
+test "a tab that hasn't heard of a setting can't end the break at other blinds" {
+  tab = game_after(65m)
+  unheard_by(tab, elsewhere => set_blind(elsewhere, "200"))
+  expect clock_face(tab) == "Break | 5:00 | 100 / 200"
+  tab.click("End the break")
+  expect clock_face(tab) == "Break | 5:00 | 200 / 400" and announced(tab) == "set by you"
+  tab.click("End the break")
+  expect clock_face(tab).starts_with("Level 4 | 20:00 | 200 / 400 |")
+}
+
+test "a tab that hasn't heard that the level has begun can't set or clear the one after" {
+  tab = game_after(65m)
+  set_blind(tab, "125")
+  unheard_by(tab, elsewhere => {
+    elsewhere.click("End the break")
+    set_blind(elsewhere, "175")
+  })
+
+  if each(false, true) { set_blind(tab, "500") } else { tab.click("Let the clock choose") }
+  expect clock_face(tab) == "Level 4 | 20:00 | 125 / 250 | Next: 175 / 350"
+}
+
+test "set blinds come back with an undone win" {
+  tab = game_after(5m)
+  set_blind(tab, "100")
+  for seat in 1..=7 { tab.click("Knock out Seat {seat}") }
+  later = come_back_after(tab, 30m)
+  later.click("Undo the last knockout")
+  expect announced(later) == "Next: 100 / 200, set by you"
+}
+
+test "letters that are typed in the field aren't taken as shortcuts" {
+  tab = game_after(5m)
+  tab.click("Change")
+  tab.press("p")
+  expect tab.is_visible("Pause")
+}
+
+test "on a phone, the form and even the largest blinds fit, from setting them to playing them" {
+  set_time_limit(2m)
+  tab = open_blank_tab()
+  tab.add_touch_screen()
+  tab.visit("/")
+  tab.resize(360, 740)
+  tab.click("Rehearse it first")
+  tab.tap("Change")
+  type_blind(tab, "4,611,686,018,427,387,900")
+  (field, button) = (tab.bounding_box(css(".set-blinds input")), tab.bounding_box("Set"))
+  expect button.y + button.height - field.y <= 300.0
+  for step in ["Set", "Skip ahead"] {
+    expect not tab.overflows_horizontally(css("html"))
+    wait(1s)
+    tab.tap(step)
+  }
+
+  tab.reload()
+  expect shown(tab, ".blinds") == ["4,611,686,018,427,387,900 / 9,223,372,036,854,775,800"]
+  expect announced(tab) == "These blinds stay until someone wins." and not tab.is_visible("Change")
+  expect not tab.overflows_horizontally(css("html"))
 }

@@ -157,4 +157,5 @@ test "a finished game that an earlier version saved still opens, and its win can
   later.click("Undo the last knockout")
   expect clock_face(later).starts_with("Level 2 | 3:00 | 50 / 100 |")
   expect shown(later, ".entries") == []
+  expect later.is_visible("Change") and not later.screen().contains("set by you")
 }
