@@ -338,7 +338,10 @@ fn Game.begin_level(edit self, small_blind: Int, at: Moment) {
 }
 
 fn break_for(bank: Bank, smallest_chip: Value) -> Phase {
-  outgrown = bank.stocks.count(stock => stock.value < smallest_chip)
+  claim if result is :exchanging(exchange) { exchange.new_chip().value == smallest_chip }
+
+  outgrown = bank.stocks.find_where(stock => stock.value == smallest_chip)
+    else panic("a plan has only chips that are in play")
   if not bank.can_offer_exchange(outgrown) { return :resting }
   if Exchange.begin(bank, outgrown) is some(exchange) { :exchanging(exchange) } else { :resting }
 }
