@@ -70,6 +70,7 @@ pub fn coming_levels(standing: Standing) -> List<PlannedLevel> {
       * growth(goal / F64(blind), slots.size - i, standing.evening.is_overtime(slot.starts_at))
     if slot.follows_break { bank = without_outgrown_chips(bank, wish, host_blind) }
     blind = host_blind else next_blind(blind, wish, bank.smallest_chip())
+    prove can_pay_both(blind, bank.smallest_chip())
     levels.push(level_in(slot, blind, bank.smallest_chip(), host_blind is not none))
   }
 
@@ -140,6 +141,9 @@ fn growth(needed: F64, levels_left: Int, is_overtime: Bool) -> F64 {
 fn without_outgrown_chips(bank: Bank, wish: F64, host_blind: SmallBlind?) -> Bank {
   claim result.smallest_chip() >= bank.smallest_chip()
   claim every stock in result.stocks { has_chip(bank, stock.value) }
+  claim if host_blind is some(set) and set % bank.smallest_chip() == 0 {
+    set % result.smallest_chip() == 0
+  }
 
   for colors in reverse 1..bank.stocks.size {
     chip = bank.stocks[colors].value
