@@ -24,6 +24,14 @@ pub fn come_back_after(tab: BrowserTab, time: Duration) -> BrowserTab {
   open_tab("/")
 }
 
+// Does something to the game in another tab, which this one doesn't hear of.
+pub fn unheard_by(tab: BrowserTab, steps: fn(BrowserTab)) {
+  elsewhere = open_tab("/", browser: "elsewhere")
+  elsewhere.store(:local, "tonight", tab.stored(:local, "tonight"))
+  steps(elsewhere)
+  tab.store(:local, "tonight", elsewhere.stored(:local, "tonight"), is_heard: false)
+}
+
 // Browsers differ in the kind of space that they put before AM.
 pub fn shown(tab: BrowserTab, selector: Str) -> List<Text> {
   tab.texts(css(selector)).map(text => text.replace("\u{202f}", " "))

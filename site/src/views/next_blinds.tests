@@ -1,6 +1,6 @@
 import test_tabs { BrowserTab, css, open_blank_tab, open_tab, wait }
 import ../state/speaker { Speaker }
-import ./host { SilentSpeaker, clock_face, come_back_after, schedule, shown, start_with_entries }
+import ./host { SilentSpeaker, clock_face, come_back_after, schedule, shown, start_with_entries, unheard_by }
 
 with test_tabs, Speaker = SilentSpeaker {}
 
@@ -233,14 +233,6 @@ test "a form that's open when a break begins still sets the level after it" {
   wait(5s)
   tab.click("Set")
   expect clock_face(tab) == "Break | 10:00 | 125 / 250" and announced(tab) == "set by you"
-}
-
-// Does something to the game in another tab, which this one doesn't hear of.
-fn unheard_by(tab: BrowserTab, steps: fn(BrowserTab)) {
-  elsewhere = open_tab("/", browser: "elsewhere")
-  elsewhere.store(:local, "tonight", tab.stored(:local, "tonight"))
-  steps(elsewhere)
-  tab.store(:local, "tonight", elsewhere.stored(:local, "tonight"), is_heard: false)
 }
 
 test "a tab that hasn't heard of a setting can't end the break at other blinds" {
