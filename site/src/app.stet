@@ -10,6 +10,7 @@ import ./views/entry_dialog { EntryDialog }
 import ./views/results_screen { ResultsScreen }
 import ./views/setup_screen { SetupScreen }
 import ./views/top_bar { TopBar }
+import ./views/undo_dialog { UndoDialog }
 
 with Speaker = BrowserSpeaker {}, Display = BrowserDisplay {}
 
@@ -59,6 +60,7 @@ view Page() {
       none => <SetupScreen/>
     }
     <EntryDialog/>
+    <UndoDialog/>
     <dialog.ConfirmDialog/>
     <toasts.ToastList/>
   </div>

@@ -121,7 +121,8 @@ test "if the levels had run out, the one that an entry makes room for begins the
 }
 
 fn undo(edit game: Game, at: Int) {
-  game.undo_entry(copy game.undoable.last() else panic("there's an entry to undo"), minute(at))
+  latest = copy game.undoable.last() else panic("there's an entry to undo")
+  expect game.undo_entry(latest, minute(at))
 }
 
 test "undoing entries, latest first, leaves no trace of them" {
@@ -133,7 +134,7 @@ test "undoing entries, latest first, leaves no trace of them" {
   }
 
   entered = copy game
-  game.undo_entry(entered.undoable[each(0, 1)], minute(3))
+  expect not game.undo_entry(entered.undoable[each(0, 1)], minute(3))
   expect game == entered
   for _ in 0..3 { undo(edit game, 3) }
   expect game == before

@@ -60,6 +60,17 @@ pub data Entry is Json {
   roster: Roster,
 }
 
+// Whether the player's rebuy or seat is still among these.
+pub fn Entry.stands_in(self, roster: Roster) -> Bool {
+  match @entrant {
+    :rebuy(seat) => roster.rebuy_count(seat) > @roster.rebuy_count(seat)
+    :late_arrival(name) => roster.has_name(name)
+  }
+}
+
+// Why an entry can't be undone.
+pub type UndoRefusal = too_late | not_latest | already_undone | game_over
+
 // Why an entry can't be made.
 pub type Refusal =
   | closed

@@ -170,7 +170,7 @@ fn Room.trade(edit self, count: u8) {
 fn Room.recount(edit self, seat: Size) {
   if @game.phase is :exchanging(exchange) and exchange.swaps[seat] is some(swap) {
     @in_case.get_or_insert(swap.received.value, 0) += swap.received.count
-    @game.take_back(seat, swap)
+    expect @game.take_back(seat, swap)
   }
 }
 
@@ -236,7 +236,7 @@ fn Room.could_pay(self) -> Bool {
 fn Room.undo_entry(edit self) {
   (earlier, stack) = @recent.pop() else return
   before = copy @game
-  @game.undo_entry(before.undoable[@recent.size], @now)
+  expect @game.undo_entry(before.undoable[@recent.size], @now)
   for pile in stack { @in_case.get_or_insert(pile.value, 0) += pile.count }
   expect @game.bank == earlier.bank and @game.roster == earlier.roster
   @expect_same_clock(before)

@@ -3,7 +3,7 @@ import json { Json }
 import ./bank { Bank, Stock, can_break_any_chip }
 import ./blinds { SmallBlind, can_pay_both, neither_falls }
 import ./chips { Count, Value }
-import ./entries { Entrant, Entry, Offer, Refusal, Terms }
+import ./entries { Entrant, Entry, Offer, Refusal, Terms, UndoRefusal }
 import ./exchange { Exchange, Swap }
 import ./plan { PlannedLevel, Standing }
 import ./roster { Roster }
@@ -549,19 +549,24 @@ pub fn Game.serve(edit self, seat: Size, counts: [Count]) {
   if edit @phase is :exchanging(exchange) { exchange.serve(seat, counts) }
 }
 
-pub fn Game.take_back(edit self, seat: Size, swap: Swap) {
+// Returns false if nothing was undone.
+pub fn Game.take_back(edit self, seat: Size, swap: Swap) -> Bool {
   // Only the chips of the swap that the host was shown go back in the case.
   claim if old @phase is :exchanging(before) and before.swaps[seat] == swap {
-    @phase is :exchanging(after)
+    result
+      and @phase is :exchanging(after)
       and after.differs_only_at(seat, before)
       and after.swaps[seat] is none
   } else {
-    identical(self, old self)
+    not result and identical(self, old self)
   }
 
   if edit @phase is :exchanging(exchange) and exchange.swaps[seat] == swap {
     exchange.take_back(seat)
+    return true
   }
+
+  false
 }
 
 // The players who are still in, and haven't yet had their turn in the exchange.
@@ -730,9 +735,19 @@ fn Game.entry_for(self, offer: Offer) -> Entry {
   }
 }
 
-// Undoes the latest entry, if that's the one that the host was shown.
-pub fn Game.undo_entry(edit self, shown: Entry, now: Moment) {
-  claim if old @undoable.last() == shown and not (old self).is_over() {
+// Says why the entry that the host was shown can't be undone.
+pub fn Game.undo_refusal(self, shown: Entry) -> UndoRefusal? {
+  claim (result is none) == (@undoable.last() == shown and not @is_over())
+
+  if @undoable.last() == shown and not @is_over() { return none }
+  if not shown.stands_in(@roster) { return :already_undone }
+  if @undoable.has(shown) { :not_latest } else { :too_late }
+}
+
+// Undoes the latest entry, if that's the one that the host was shown. Returns false if it didn't.
+pub fn Game.undo_entry(edit self, shown: Entry, now: Moment) -> Bool {
+  claim result == (old @undoable.last() == shown and not (old self).is_over())
+  claim if result {
     @bank == shown.bank and @roster == shown.roster and @undoable + [shown] == old @undoable
   } else {
     identical(self, old self)
@@ -740,11 +755,12 @@ pub fn Game.undo_entry(edit self, shown: Entry, now: Moment) {
 
   claim identical(self, old self) or keeps_time(old self, self, now)
 
-  if @undoable.last() != shown or @is_over() { return }
+  if @undo_refusal(shown) is not none { return false }
   left = @time_left(now)
   _ = @undoable.pop()
   (@bank, @roster) = (shown.bank, shown.roster)
   @keep_time(left, now)
+  true
 }
 
 // The entrant is in, and nobody else's standing has changed.

@@ -193,7 +193,7 @@ test "a set level is played, even if an undone entry leaves the big blind as all
   game.advance(minute(20))
   game.enter(game.offer(:late_arrival("Zed")), minute(20))
   game.set_next_blind(20_025, copy game.levels, minute(20))
-  game.undo_entry(copy game.undoable[0], minute(20))
+  expect game.undo_entry(copy game.undoable[0], minute(20))
   game.advance(minute(40))
   expect game.bank.worth() == 40_000 and game.small_blind() == 20_025
 }

@@ -64,42 +64,37 @@ pub fn change(make_change: pure fn(edit Game, Moment)) {
   catch_up()
 }
 
-// Returns false if the offer is refused. The game that's saved may be newer than this tab's, so
-// it's brought up to this moment first, in case entries have closed.
-pub fn enter(shown: Offer) -> Bool {
+// Makes a change that may be refused, and returns whether it was made. The game that's saved may be
+// newer than this tab's, so it's brought up to this moment first, in case it's now too late.
+pub fn attempt(make_change: pure fn(edit Game, Moment) -> Bool) -> Bool {
   catch_up()
   moment = @now
-  has_entered = @saved.change(it => {
+  is_made = @saved.change(it => {
     edit current = it.game else return false
     current.advance(moment)
-    current.enter(shown, moment) catch _ { return false }
-    true
+    make_change(edit current, moment)
   })
 
   catch_up()
-  has_entered
+  is_made
+}
+
+// Returns false if the offer is refused.
+pub fn enter(shown: Offer) -> Bool {
+  attempt((it, moment) => {
+    it.enter(shown, moment) catch _ { return false }
+    true
+  })
 }
 
 // Another tab may have begun a new game, and made just such an entry in it.
-pub fn undo_entry(shown: Entry, game_start: Moment) {
-  change((it, moment) => {
-    it.advance(moment)
-    if it.evening.start == game_start { it.undo_entry(shown, moment) }
-  })
+pub fn undo_entry(shown: Entry, game_start: Moment) -> Bool {
+  attempt((it, moment) => it.evening.start == game_start and it.undo_entry(shown, moment))
 }
 
 // Returns false if the blinds are refused, as they are once the level that she meant has begun.
 pub fn set_next_blind(small_blind: SmallBlind, shown: [Level]) -> Bool {
-  catch_up()
-  moment = @now
-  is_set = @saved.change(it => {
-    edit current = it.game else return false
-    current.advance(moment)
-    current.set_next_blind(small_blind, shown, moment)
-  })
-
-  catch_up()
-  is_set
+  attempt((it, moment) => it.set_next_blind(small_blind, shown, moment))
 }
 
 pub fn let_clock_choose(shown: [Level]) {

@@ -64,7 +64,8 @@ test "an undo says which chips to take back, and takes back only the entry that 
   for _ in 0..2 { add_player(first) }
   for tab in [first, second] { tab.click("Undo Seat 10's arrival") }
   expect first.is_visible("Seat 10 got 5 yellow. Put those back in the case.")
-  for tab in [first, second] { tab.click("Undo it") }
+  first.click("Undo it")
+  expect second.is_visible("This has already been undone.") and second.is_disabled("Undo it")
   expect figures(first) == ["9 of 9", "5,000"]
 }
 

@@ -1,11 +1,11 @@
 // The list in which the host marks who is out, and lets players in.
 import icons { Icon }
-import widgets/dialog
 import ../rules/entries { Entrant, Entry, Refusal }
 import ../rules/game { Game }
 import ../state/tonight
 import ./entry_dialog { propose }
-import ./words { ordinal, piles_text, rebuys_text, refusal_text }
+import ./undo_dialog { ask_to_undo }
+import ./words { entry_name, ordinal, rebuys_text, refusal_text }
 
 pub view Players(game: Game) {
   <section class="panel" tabindex="-1">
@@ -114,19 +114,7 @@ fn refusal_for(game: Game, entrant: Entrant) -> Refusal? {
 }
 
 view UndoEntry(entry: Entry, game_start: Moment) {
-  <button class="ghost undo" on.click={await undo(entry, game_start)}>
+  <button class="ghost undo" on.click={ask_to_undo(entry, game_start)}>
     <Icon name={icons.undo_2}/>"Undo {entry_name(entry)}"
   </button>
-}
-
-fn entry_name(entry: Entry) -> Text {
-  "{entry.name}'s {if entry.entrant is :rebuy(_) { "rebuy" } else { "arrival" }}"
-}
-
-// The page only undoes its own figures, so the host has to be told to take the real chips back too.
-fn undo(take entry: Entry, game_start: Moment) {
-  detail = "{entry.name} got {piles_text(entry.stack)}. Put those back in the case."
-  if await dialog.confirm("Undo {entry_name(entry)}?", detail: detail, accept: "Undo it") {
-    tonight.undo_entry(entry, game_start)
-  }
 }

@@ -2,7 +2,7 @@
 import ../rules/bank { Bank, Stock, max_players }
 import ../rules/blinds { big_blind }
 import ../rules/chips { Pile }
-import ../rules/entries { Refusal }
+import ../rules/entries { Entry, Refusal }
 
 pub const host_mark = "set by you"
 
@@ -50,6 +50,10 @@ pub fn no_exchange_warning(bank: Bank) -> Text {
 }
 
 pub fn rebuys_text(count: Int) -> Text { count.with_noun("rebuy", "rebuys") }
+
+pub fn entry_name(entry: Entry) -> Text {
+  "{entry.name}'s {if entry.entrant is :rebuy(_) { "rebuy" } else { "arrival" }}"
+}
 
 pub fn refusal_text(refusal: Refusal) -> Text {
   match refusal {

@@ -1,0 +1,2 @@
+h2, p { overflow-wrap: anywhere; }
+.refusal { color: var(--steeper); }

@@ -1,0 +1,58 @@
+// Asks whether to undo an entry. The page only undoes its own figures, so the host has to be told
+// to take the real chips back too, or that they stay where they are.
+import widgets/dialog
+import ../rules/entries { Entry, UndoRefusal }
+import ../state/tonight
+import ./words { entry_name, piles_text }
+
+data Question { entry: Entry, game_start: Moment }
+
+// This stays until the entry is undone or the host closes it, whatever the game does.
+var asked: Question? = none
+
+pub fn ask_to_undo(take entry: Entry, game_start: Moment) {
+  @asked = Question { entry, game_start }
+}
+
+fn undo() {
+  question = copy @asked else return
+  if tonight.undo_entry(question.entry, question.game_start) { @asked = none }
+}
+
+pub view UndoDialog() {
+  question = @asked else return
+  entry = question.entry
+  refusal = match tonight.game {
+    some(game) if game.evening.start == question.game_start => game.undo_refusal(entry)
+    else => some(UndoRefusal.game_over)
+  }
+
+  <dialog.AlertDialog
+    aria-labelledby="undo-title"
+    aria-describedby="undo-detail"
+    on.close={@asked = none}
+  >
+    <h2 id="undo-title">"Undo {entry_name(entry)}?"</h2>
+    if refusal is some(reason) {
+      <p id="undo-detail" class="refusal" role="alert">{refusal_text(reason, entry)}</p>
+    } else {
+      <p id="undo-detail">
+        "{entry.name} got {piles_text(entry.stack)}. Put those back in the case."
+      </p>
+    }
+    <footer>
+      <button on.click={@asked = none}>"Cancel"</button>
+      <button class="primary" disabled={refusal is not none} on.click={undo()}>"Undo it"</button>
+    </footer>
+  </dialog.AlertDialog>
+}
+
+fn refusal_text(refusal: UndoRefusal, entry: Entry) -> Text {
+  keeps = "{entry.name} keeps the {piles_text(entry.stack)}."
+  match refusal {
+    :too_late => "It's too late to undo this. {keeps}"
+    :not_latest => "A later entry has to be undone first. {keeps}"
+    :already_undone => "This has already been undone."
+    :game_over => "This can't be undone, since that game is over."
+  }
+}
