@@ -1,0 +1,74 @@
+// The clock moves on while the host is typing.
+import test_tabs { BrowserTab, css, wait }
+import ../state/speaker { Speaker }
+import ./host { SilentSpeaker, clock_face, come_back_after, figures, shown, start_with_entries }
+
+with test_tabs, Speaker = SilentSpeaker {}
+
+const name_field = "Late arrival's name"
+
+// It's five seconds before this time is up.
+fn just_before(time: Duration, through: Str = "None") -> BrowserTab {
+  come_back_after(start_with_entries(through: through), time - 5s)
+}
+
+// Presses each key wherever the focus is, as someone does who's looking at the keyboard.
+fn type_on(tab: BrowserTab, text: Str) {
+  for key in text.chars {
+    tab.press(if key == ' ' { "space" } else { "{key}" })
+  }
+}
+
+fn type_across(tab: BrowserTab, before: Str, after: Str) {
+  type_on(tab, before)
+  wait(5s)
+  type_on(tab, after)
+  tab.press("enter")
+}
+
+fn has_nobody_traded(tab: BrowserTab) -> Bool {
+  tab.is_visible("Keep them for now") and tab.value("How many green") == ""
+}
+
+test "blinds that are being typed as an exchange begins are judged by the exchange's rules" {
+  tab = just_before(130m)
+  tab.click("Change")
+  type_across(tab, "2", "50")
+  expect has_nobody_traded(tab) and tab.value("Small blind for level 7") == "250"
+  expect shown(tab, ".refusal") == ["The chips can't pay that exactly. Type a multiple of 100."]
+  tab.type("Small blind for level 7", "400")
+  tab.press("enter")
+  expect shown(tab, ".next, .next-blinds .badge") == ["Next: 400 / 800", "set by you"]
+}
+
+test "blinds that were set can be changed as an exchange begins" {
+  tab = just_before(130m)
+  tab.click("Change")
+  type_on(tab, "400")
+  tab.click("Set")
+  tab.click("Change")
+  type_across(tab, "5", "00")
+  expect has_nobody_traded(tab) and shown(tab, ".next") == ["Next: 500 / 1,000"]
+}
+
+test "a name that's being typed as entries close stays in its field, until that's left" {
+  tab = just_before(20m, through: "Through level 1")
+  tab.click(name_field)
+  type_across(tab, "Jo", "seph")
+  expect tab.value(name_field) == "Joseph" and shown(tab, ".add-player + p") == ["Entries closed"]
+  expect figures(tab)[0] == "8 of 8" and clock_face(tab).starts_with("Level 2 |")
+  expect tab.is_visible("Pause") and tab.is_visible("Turn sound off") and shown(tab, "dialog") == []
+  tab.press("tab")
+  expect not tab.is_visible(name_field) and not tab.is_visible("Add a player")
+}
+
+test "a name that's being typed as an exchange begins stays in its field, and adds nobody" {
+  tab = just_before(130m, through: "Through level 6")
+  tab.click(name_field)
+  type_across(tab, "Seat ", "9")
+  expect has_nobody_traded(tab) and tab.value(name_field) == "Seat 9" and shown(tab, "dialog") == []
+  expect shown(tab, ".add-player + p")
+    == ["No entry can be made until the exchange is finished or put off"]
+  tab.click("How many green")
+  expect tab.is_disabled(name_field) and tab.value(name_field) == "Seat 9"
+}
