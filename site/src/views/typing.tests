@@ -72,3 +72,39 @@ test "a name that's being typed as an exchange begins stays in its field, and ad
   tab.click("How many green")
   expect tab.is_disabled(name_field) and tab.value(name_field) == "Seat 9"
 }
+
+// Levels and breaks end at these minutes: a level before a level, a level before a break, that
+// break, and a level before an exchange. Entries may close then, or stay open.
+const turns_of_the_clock = [(20, 1), (20, 2), (60, 3), (70, 3), (70, 4), (130, 6), (130, 7)]
+
+test "in any field, at any turn of the clock, typing stays in the field and does nothing else" {
+  set_time_limit(2m)
+  (minutes, last_level) = each(turns_of_the_clock)
+  tab = just_before(1m * minutes, through: "Through level {last_level}")
+  tab.click("Change")
+  fields = [css(".set-blinds input"), css(".add-player input")]
+  expect tab.count(css("input, textarea, select")) == fields.size
+  field = each(fields)
+  tab.click(field)
+  type_on(tab, "1")
+  wait(5s)
+  saved = tab.stored(:local, "tonight")
+
+  // These would be a count, then the press of a button, and then each of the shortcuts.
+  type_on(tab, "2 psf")
+  expect tab.count(field) == 1 and tab.is_focused(field) and tab.value(field) == "12 psf"
+  tab.press("enter")
+  expect tab.stored(:local, "tonight") == saved and tab.is_visible("Turn sound off")
+}
+
+test "an exchange takes the focus from anywhere but a field, even one that has been typed in" {
+  tab = just_before(130m, through: "Through level 6")
+  for step in each<List<Text>>([], [name_field], ["Change"]) {
+    tab.click(step)
+    type_on(tab, "2")
+    tab.focus("Pause")
+  }
+
+  wait(5s)
+  expect tab.is_focused("How many green")
+}
