@@ -19,18 +19,17 @@ pub view ClockScreen(game: Game) {
     if tonight.is_rehearsal { <RehearsalBar game={game}/> }
     <div class="stage">
       <div class="clock"><Dial game={game}/><Controls game={game}/></div>
-      if game.phase is :exchanging(exchange) {
-        <div class="panels">
-          // The clock's own blinds depend on how the exchange ends, so only the host's are
-          // announced.
-          if game.host_blind is not none { <div class="board"><NextBlinds game={game}/></div> }
-          <ExchangePanel key={game.levels.size} game={game} exchange={exchange}/>
-        </div>
-      } else {
+      <div class="panels">
         <div class="board">
-          <Blinds game={game}/><NextBlinds game={game}/><Figures game={game}/>
+          if game.phase is not :exchanging(_) { <Blinds game={game}/> }
+          // This is drawn in one place all evening, so that its form outlasts any change of phase.
+          <NextBlinds game={game}/>
+          if game.phase is not :exchanging(_) { <Figures game={game}/> }
         </div>
-      }
+        if game.phase is :exchanging(exchange) {
+          <ExchangePanel key={game.levels.size} game={game} exchange={exchange}/>
+        }
+      </div>
     </div>
     <div class="desk" class.has-entries={game.entry_terms is not none}>
       <Players game={game}/>

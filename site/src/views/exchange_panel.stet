@@ -2,6 +2,7 @@
 import ../rules/chips
 import ../rules/exchange { Exchange }
 import ../rules/game { Game }
+import ../state/focus
 import ../state/tonight
 import ./exchange_ledger { Ledger }
 import ./exchange_turn { Turn }
@@ -52,7 +53,9 @@ pub view ExchangePanel(game: Game, exchange: Exchange) {
 }
 
 view WrapUp(exchange: Exchange) {
-  <div class="wrap-up" tabindex="-1" autofocus>
+  var takes_focus = focus.is_free_for_exchange()
+
+  <div class="wrap-up" tabindex="-1" autofocus={@takes_focus}>
     <button class="primary large" on.click={tonight.change((it, now) => it.finish_exchange(now))}>
       "Finish the exchange"
     </button>

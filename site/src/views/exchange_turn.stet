@@ -2,12 +2,14 @@
 import ../rules/chips { Count }
 import ../rules/exchange { Exchange, Swap }
 import ../rules/form { whole_number }
+import ../state/focus
 import ../state/tonight
 import ./chip { Chip, Piles }
 import ./words { pile_text, piles_text }
 
 pub view Turn(exchange: Exchange, seat: Size, name: Str) {
   var typed = List.filled(exchange.uncollected.size, Text())
+  var takes_focus = focus.is_free_for_exchange()
   live counts = @typed.filter_map(text => Count.of(try whole_number(text)))
   live quote = exchange.quote(@counts)
 
@@ -27,7 +29,7 @@ pub view Turn(exchange: Exchange, seat: Size, name: Str) {
             aria-label="How many {pile.color.name}"
             inputmode="numeric"
             autocomplete="off"
-            autofocus={i == 0}
+            autofocus={i == 0 and @takes_focus}
             value={edit @typed[i]}
           />
         </label>

@@ -25,8 +25,15 @@ pub view NextBlinds(game: Game) {
   <div class="next-blinds">
     <div class="row">
       <div class="row" role="status">
-        // A break has them in large figures above this.
-        if game.phase is not :resting { <p class="next">{announcement(next)}</p> }
+        match game.phase {
+          // A break has them in large figures above this.
+          :resting => {}
+          // The clock's own blinds depend on how the exchange ends, so they aren't announced.
+          :exchanging(_) if game.host_blind is none => {
+            <p class="muted">"The clock will choose the next blinds."</p>
+          }
+          else => <p class="next">{announcement(next)}</p>
+        }
         if next?.is_set_by_host == true { <span class="badge primary">{host_mark}</span> }
       </div>
       if next is some(level) {

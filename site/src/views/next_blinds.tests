@@ -1,6 +1,8 @@
 import test_tabs { BrowserTab, css, open_blank_tab, open_tab, wait }
 import ../state/speaker { Speaker }
-import ./host { SilentSpeaker, clock_face, come_back_after, schedule, shown, start_with_entries, unheard_by }
+import ./host {
+  SilentSpeaker, clock_face, come_back_after, schedule, shown, start_with_entries, unheard_by,
+}
 
 with test_tabs, Speaker = SilentSpeaker {}
 
@@ -211,7 +213,24 @@ test "an exchange announces nothing once the blinds are left to the clock" {
   tab = exchange_with_400_set()
   tab.click("Let the clock choose")
   expect tab.is_visible("Retire the green 25s") and announced(tab) == ""
-  expect not tab.is_visible("Change") and not tab.screen().contains("set by you")
+  expect tab.is_focused("Change") and not tab.screen().contains("set by you")
+}
+
+test "an exchange offers Change though nothing was set, even once it has outlasted its break" {
+  first = game_after(130m - 5s)
+  wait(5s)
+  expect first.is_focused("How many green") and announced(first) == ""
+  expect first.is_visible("Change") and not first.has_text(css(".stage"), " / ")
+
+  tab = come_back_after(first, 11m)
+  set_blind(tab, "500")
+  for _ in 0..8 {
+    tab.type("How many green", "8")
+    tab.press("enter")
+  }
+
+  tab.click("Finish the exchange")
+  expect clock_face(tab).starts_with("Level 7 | 20:00 | 500 / 1,000 |")
 }
 
 test "a form that's open when its level begins sets nothing, and says why" {
