@@ -2,6 +2,7 @@
 import icons { Icon }
 import ../rules/entries { Entrant, Entry, Refusal }
 import ../rules/game { Game }
+import ../state/focus
 import ../state/tonight
 import ./entry_dialog { propose }
 import ./undo_dialog { ask_to_undo }
@@ -24,7 +25,7 @@ pub view Players(game: Game) {
     <ul class="seats" class.has-entries={game.entry_terms is not none}>
       for seat, name in game.roster.names key seat { <Seat game={game} seat={seat} name={name}/> }
     </ul>
-    if game.are_entries_open() { <AddPlayer key={game.bank.players} game={game}/> }
+    if game.entry_terms is not none { <AddPlayer key={game.bank.players} game={game}/> }
     if game.undoable.last() is some(entry) {
       <UndoEntry entry={entry} game_start={game.evening.start}/>
     }
@@ -82,20 +83,37 @@ view AddPlayer(game: Game) {
   var entered: Text? = none
   live name = game.roster.newcomer_name(@typed)
   live refusal = refusal_for(game, :late_arrival(@name))
-  live is_held_up = @refusal is some(:exchanging | :table_full)
+  live is_held_up = @refusal is some(:closed | :exchanging | :table_full)
+
+  // The field is neither removed nor disabled while she's in it, or her keys would go elsewhere.
+  var is_in_field = false
 
   fn ask() {
     @entered = @name
     if @refusal is none { propose(game, :late_arrival(@name)) }
   }
 
+  action leave() {
+    restart if running
+
+    // If the field went in the middle of a click, what she's clicking on would move away.
+    if not Window.find("button:enabled:active", "").is_empty() { await Window.wait_for(["mouseup"]) }
+
+    // She's still in the field if she has only gone to another window.
+    @is_in_field = focus.is_in(".add-player input")
+  }
+
+  if not game.are_entries_open() and not @is_in_field { return }
+
   <form class="add-player" on.submit={ask()}>
     <input
       aria-label="Late arrival's name"
       placeholder="Name, if you like"
       autocomplete="off"
-      disabled={@is_held_up}
+      disabled={@is_held_up and not @is_in_field}
       value={edit @typed}
+      on.focus={@is_in_field = true}
+      on.blur={leave()}
     />
     <button disabled={@is_held_up}>"Add a player"</button>
   </form>

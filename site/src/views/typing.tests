@@ -62,6 +62,21 @@ test "a name that's being typed as entries close stays in its field, until that'
   expect not tab.is_visible(name_field) and not tab.is_visible("Add a player")
 }
 
+test "a closed field outlasts a look at another window, and the click that leaves it still counts" {
+  set_time_limit(2m)
+  tab = just_before(20m, through: "Through level 1")
+  for step in ["Add a player", "Hand over", name_field] { tab.click(step) }
+  type_across(tab, "Jo", "seph")
+  tab.fire_event(name_field, "blur")
+  expect tab.is_focused(name_field)
+
+  tab.point_at("Undo Seat 9's arrival", 20.0, 10.0)
+  tab.pointer_down()
+  wait(100ms)
+  tab.pointer_up()
+  expect tab.is_visible("Undo it") and tab.count(css(".add-player")) == 0
+}
+
 test "a name that's being typed as an exchange begins stays in its field, and adds nobody" {
   tab = just_before(130m, through: "Through level 6")
   tab.click(name_field)
