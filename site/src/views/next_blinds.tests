@@ -128,6 +128,23 @@ test "an amount that can't be set is refused with what to type instead, and Canc
   expect announced(tab) == "Next: 1,000 / 2,000, set by you"
 }
 
+fn jump(from: Str, to: Str) -> Text {
+  "That's a jump from {from} to {to}. Blinds can't be lowered once they begin."
+}
+
+test "a tenfold jump is questioned, and only Set anyway sets it" {
+  tab = game_after(5m)
+  tab.click("Change")
+  type_blind(tab, "250")
+  for _ in 0..3 {
+    tab.press("enter")
+    expect announced(tab) == "Next: 50 / 100" and advice(tab) == jump("25 / 50", "250 / 500")
+  }
+
+  tab.click("Set anyway")
+  expect announced(tab) == "Next: 250 / 500, set by you" and tab.is_focused("Change")
+}
+
 test "set blinds outlast a reload, and begin while the page is closed" {
   tab = game_after(5m)
   set_blind(tab, "100")
