@@ -97,7 +97,9 @@ view AddPlayer(game: Game) {
     restart if running
 
     // If the field went in the middle of a click, what she's clicking on would move away.
-    if not Window.find("button:enabled:active", "").is_empty() { await Window.wait_for(["mouseup"]) }
+    if not Window.find("button:enabled:active", "").is_empty() {
+      await Window.wait_for(["mouseup"])
+    }
 
     // She's still in the field if she has only gone to another window.
     @is_in_field = focus.is_in(".add-player input")
