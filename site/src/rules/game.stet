@@ -514,6 +514,11 @@ pub fn Game.set_next_blind(
     result == (refusal is none)
   }
 
+  // Blinds can't be lowered again, so one slip of the hand never makes them jump tenfold.
+  claim if @host_blind != old @host_blind and @host_blind is some(set) {
+    set < 10 * @levels[@levels.size - 1].small_blind
+  }
+
   claim identical(self, Game {
     ..old self,
     host_blind: if result { small_blind } else { old @host_blind },
