@@ -140,7 +140,14 @@ fn Room.set_blind(edit self, rise: u8) {
     and not before.coming_levels(@now).is_empty()
     and not (before.phase is :exchanging(exchange) and amount % exchange.new_chip().value != 0)
 
-  expect @game.set_next_blind(SmallBlind(amount), before.levels, @now) == is_fit
+  // A tenfold jump changes nothing until it's confirmed.
+  (typed, is_jump) = (SmallBlind(amount), amount >= 10 * before.small_blind())
+  expect @game.set_next_blind(typed, before.levels, @now) == (is_fit and not is_jump)
+  if is_jump {
+    expect @game == before
+    expect @game.set_next_blind(typed, before.levels, @now, confirmed: typed) == is_fit
+  }
+
   if is_fit { @host_blinds[before.levels.size] = amount } else { expect @game == before }
 }
 

@@ -503,20 +503,30 @@ pub fn Game.blind_refusal(self, small_blind: Int, shown: [Level], now: Moment) -
   none
 }
 
-// Sets the blinds of the level after those that the host was shown.
+// Whether this small blind is at least ten times that of the last level that began.
+pub fn Game.is_jump(self, small_blind: SmallBlind) -> Bool {
+  claim result == (small_blind >= 10 * @small_blind())
+
+  small_blind / 10 >= @small_blind()
+}
+
+// Sets the blinds of the level after those that the host was shown. A jump is set only if it's the
+// amount that she has confirmed.
 pub fn Game.set_next_blind(
   edit self,
   small_blind: SmallBlind,
   shown: [Level],
   now: Moment,
+  confirmed: SmallBlind? = none,
 ) -> ignorable Bool {
   claim if (old self).blind_refusal(small_blind, shown, now) returns refusal {
-    result == (refusal is none)
+    result
+      == (refusal is none and (not (old self).is_jump(small_blind) or confirmed == small_blind))
   }
 
   // Blinds can't be lowered again, so one slip of the hand never makes them jump tenfold.
   claim if @host_blind != old @host_blind and @host_blind is some(set) {
-    set < 10 * @levels[@levels.size - 1].small_blind
+    set < 10 * @levels[@levels.size - 1].small_blind or confirmed == set
   }
 
   claim identical(self, Game {
@@ -525,6 +535,7 @@ pub fn Game.set_next_blind(
   })
 
   if @blind_refusal(small_blind, shown, now) is not none { return false }
+  if @is_jump(small_blind) and confirmed != small_blind { return false }
   @host_blind = small_blind
   true
 }

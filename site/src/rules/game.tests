@@ -124,7 +124,7 @@ fn refusal_of(game: Game, small_blind: Int) -> BlindRefusal? {
 
 fn with_blind_set(minutes: Int, small_blind: SmallBlind) -> Game {
   var game = game_at(minutes)
-  expect game.set_next_blind(small_blind, copy game.levels, minute(minutes))
+  expect game.set_next_blind(small_blind, copy game.levels, minute(minutes), confirmed: small_blind)
   game
 }
 
@@ -133,6 +133,15 @@ test "the host can't set blinds that fall, or that can't be paid" {
   expect refusal_of(game, each(50, 75, 1025, 1_000_000)) is none
   expect refusal_of(game, each(-50, 0, 25, 49)) == :falls(least: 50)
   expect refusal_of(game, 60) == :unpayable(25)
+}
+
+test "a tenfold jump is set only if that very amount is confirmed" {
+  var game = game_at(25)
+  shown = copy game.levels
+  expect not game.set_next_blind(500, shown, minute(25), confirmed: each(none, some(5000)))
+  expect not game.set_next_blind(510, shown, minute(25), confirmed: 510) and game == game_at(25)
+  expect game.set_next_blind(475, shown, minute(25))
+  expect game.set_next_blind(500, shown, minute(25), confirmed: 500) and game.host_blind == 500
 }
 
 test "blinds that are set while the page is open are played while it's closed, for one level" {
@@ -189,7 +198,7 @@ test "a set level is played, even if an undone entry leaves the big blind as all
   dealt = new_game()
   terms = Terms(12, tournament_case(), dealt.bank)
   var game = Game(dealt.bank, dealt.roster.names, dealt.evening, entry_terms: terms)
-  game.set_next_blind(20_000, copy game.levels, minute(0))
+  game.set_next_blind(20_000, copy game.levels, minute(0), confirmed: 20_000)
   game.advance(minute(20))
   game.enter(game.offer(:late_arrival("Zed")), minute(20))
   game.set_next_blind(20_025, copy game.levels, minute(20))

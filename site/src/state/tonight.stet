@@ -92,9 +92,10 @@ pub fn undo_entry(shown: Entry, game_start: Moment) -> Bool {
   attempt((it, moment) => it.evening.start == game_start and it.undo_entry(shown, moment))
 }
 
-// Returns false if the blinds are refused, as they are once the level that she meant has begun.
-pub fn set_next_blind(small_blind: SmallBlind, shown: [Level]) -> Bool {
-  attempt((it, moment) => it.set_next_blind(small_blind, shown, moment))
+// Returns false if the blinds are a jump that she hasn't confirmed, or are refused, as they are once
+// the level that she meant has begun.
+pub fn set_next_blind(small_blind: SmallBlind, shown: [Level], confirmed: SmallBlind?) -> Bool {
+  attempt((it, moment) => it.set_next_blind(small_blind, shown, moment, confirmed: confirmed))
 }
 
 pub fn let_clock_choose(shown: [Level]) {

@@ -61,20 +61,26 @@ view BlindsForm(game: Game, shown: [Level], on.close) {
   var typed = ""
 
   // An amount is judged only once it has been entered, since 1 may be on its way to 100.
-  var entered: Text? = none
+  var is_entered = false
   live amount = SmallBlind.of(whole_number(@typed) else 0)
   live is_too_late = not game.is_still_to_follow(shown, tonight.now)
   live advice = if @is_too_late {
     some(refusal_text(:too_late, shown))
-  } else if @entered == @typed {
+  } else if @is_entered {
     advice_for(@typed, game, shown, tonight.now)
   } else {
     none
   }
 
-  fn set() {
-    @entered = @typed
-    if @amount is some(small_blind) and tonight.set_next_blind(small_blind, shown) { on.close() }
+  live questioned = match @amount {
+    some(small_blind) if @is_entered and @advice is none and game.is_jump(small_blind) => @amount
+    else => none
+  }
+
+  fn set(confirmed: SmallBlind? = none) {
+    @is_entered = true
+    small_blind = @amount else return
+    if tonight.set_next_blind(small_blind, shown, confirmed) { on.close() }
   }
 
   <form class="set-blinds" on.submit={set()} on.keydown.escape={on.close()}>
@@ -86,12 +92,17 @@ view BlindsForm(game: Game, shown: [Level], on.close) {
         autofocus
         aria-invalid={@advice is not none}
         value={edit @typed}
+        on.input={@is_entered = false}
       />
     </label>
     if @advice is some(line) { <p class="refusal" role="alert">{line}</p> }
-    <p class="typed-blinds" role="status">
-      if @amount is some(small_blind) { {blinds_text(small_blind)} }
-    </p>
+    if @questioned is some(jump) {
+      <p class="refusal" role="alert">{jump_text(game, jump)}</p>
+    } else {
+      <p class="typed-blinds" role="status">
+        if @amount is some(small_blind) { {blinds_text(small_blind)} }
+      </p>
+    }
     if @amount is some(small_blind) and keeps_small_chips(small_blind, game, shown, tonight.now) {
       <p class="muted">"The break won't retire the small chips that are needed to pay these."</p>
     }
@@ -99,7 +110,16 @@ view BlindsForm(game: Game, shown: [Level], on.close) {
       <button class="primary" disabled={@is_too_late}>"Set"</button>
       <button type="button" on.click={on.close()}>"Cancel"</button>
     </div>
+    // This is neither where Set was nor what Enter presses, so repeating a press can't confirm.
+    if @questioned is some(jump) {
+      <button type="button" class="anyway" on.click={set(confirmed: jump)}>"Set anyway"</button>
+    }
   </form>
+}
+
+fn jump_text(game: Game, small_blind: Int) -> Text {
+  (from, to) = (blinds_text(game.small_blind()), blinds_text(small_blind))
+  "That's a jump from {from} to {to}. Blinds can't be lowered once they begin."
 }
 
 // Whether setting this would hold back an exchange that's in the schedule.

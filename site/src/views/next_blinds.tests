@@ -125,6 +125,7 @@ test "an amount that can't be set is refused with what to type instead, and Canc
   if each(false, true) { tab.click("Cancel") } else { tab.press("escape") }
   expect announced(tab) == "Next: 50 / 100" and not tab.is_visible("Set")
   set_blind(tab, "1,000")
+  tab.click("Set anyway")
   expect announced(tab) == "Next: 1,000 / 2,000, set by you"
 }
 
@@ -143,6 +144,85 @@ test "a tenfold jump is questioned, and only Set anyway sets it" {
 
   tab.click("Set anyway")
   expect announced(tab) == "Next: 250 / 500, set by you" and tab.is_focused("Change")
+}
+
+test "a jump is measured from the last level that began, and a refusal comes first" {
+  (time, typed, line) = each(
+    (5m, "225", ""),
+    (5m, "260", "The chips can't pay that exactly. Type a multiple of 25."),
+    (25m, "475", ""),
+    (25m, "500", jump("50 / 100", "500 / 1,000")),
+    (65m, "750", jump("75 / 150", "750 / 1,500")),
+    (130m, "1900", ""),
+    (130m, "2000", jump("200 / 400", "2,000 / 4,000")),
+  )
+
+  tab = game_after(time)
+  set_blind(tab, typed)
+  expect advice(tab) == line and tab.is_visible("Set anyway") == line.starts_with("That's a jump")
+  expect announced(tab).ends_with("set by you") == line.is_empty()
+}
+
+test "blinds that were set, but haven't begun, are no step toward a jump" {
+  tab = game_after(5m)
+  for amount in ["225", "2000"] { set_blind(tab, amount) }
+  expect advice(tab) == jump("25 / 50", "2,000 / 4,000")
+  expect announced(tab) == "Next: 225 / 450, set by you"
+}
+
+test "editing the amount withdraws the question, even if it's then put back" {
+  tab = game_after(5m)
+  set_blind(tab, "50000")
+  expect advice(tab) == jump("25 / 50", "50,000 / 100,000")
+  for amount in ["5000", "50000", "50"] {
+    type_blind(tab, amount)
+    expect advice(tab) == "" and not tab.is_visible("Set anyway")
+  }
+
+  tab.click("Set")
+  expect announced(tab) == "Next: 50 / 100, set by you"
+}
+
+test "a jump can't be confirmed once its level has begun" {
+  tab = game_after(19m + 55s)
+  set_blind(tab, "50000")
+  wait(6s)
+  expect advice(tab) == "It's too late to set the blinds for level 2."
+  expect not tab.is_visible("Set anyway") and tab.is_disabled("Set")
+  expect clock_face(tab) == "Level 2 | 19:59 | 50 / 100 | Next: 75 / 150"
+}
+
+test "nor in a tab that hasn't heard that it has" {
+  tab = game_after(65m)
+  set_blind(tab, "50000")
+  unheard_by(tab, elsewhere => elsewhere.click("End the break"))
+  tab.click("Set anyway")
+  expect advice(tab) == "It's too late to set the blinds for level 4."
+  expect announced(tab) == "Next: 150 / 300"
+}
+
+test "a question gives way to a refusal if an exchange begins that couldn't pay it" {
+  tab = game_after(130m - 5s)
+  set_blind(tab, "2050")
+  expect tab.is_visible("Set anyway")
+  wait(5s)
+  expect advice(tab) == "The chips can't pay that exactly. Type a multiple of 100."
+  expect not tab.is_visible("Set anyway")
+}
+
+test "at any width, a double click on Set doesn't confirm a jump, and nor could a slow one" {
+  set_time_limit(2m)
+  tab = game_after(5m)
+  tab.click("Change")
+  for width in [360, 810, 1280, 1920] {
+    tab.resize(width, 1000)
+    type_blind(tab, "50000")
+    wait(1s)
+    pressed = tab.bounding_box("Set")
+    tab.double_click("Set")
+    expect announced(tab) == "Next: 50 / 100"
+      and not tab.bounding_box("Set anyway").overlaps(pressed)
+  }
 }
 
 test "set blinds outlast a reload, and begin while the page is closed" {
@@ -318,9 +398,12 @@ test "on a phone, the form and even the largest blinds fit, from setting them to
   tab.click("Rehearse it first")
   tab.tap("Change")
   type_blind(tab, "4,611,686,018,427,387,900")
-  (field, button) = (tab.bounding_box(css(".set-blinds input")), tab.bounding_box("Set"))
-  expect button.y + button.height - field.y <= 300.0
-  for step in ["Set", "Skip ahead"] {
+  for step in ["Set", "Set anyway", "Skip ahead"] {
+    if step != "Skip ahead" {
+      (field, button) = (tab.bounding_box(css(".set-blinds input")), tab.bounding_box(step))
+      expect button.y + button.height - field.y <= 300.0
+    }
+
     expect not tab.overflows_horizontally(css("html"))
     wait(1s)
     tab.tap(step)
