@@ -436,6 +436,16 @@ spec fn Game.spares_next_level(self, now: Moment) -> Bool {
   @timer.is_paused() or @timer.ends_at >= now
 }
 
+// Nobody can come in during an exchange. So if the next level will close entries, it doesn't begin
+// by itself within two minutes of the exchange's end.
+spec fn Game.spares_last_entries(self, now: Moment) -> Bool {
+  if @entry_terms is some(terms) and @levels.size == terms.last_level {
+    @phase is :resting and (@timer.is_paused() or @timer.ends_at >= now + 2m)
+  } else {
+    true
+  }
+}
+
 // Whether there's a break to end, and a level could follow it at this small blind.
 spec fn Game.can_end_break(self, small_blind: Int) -> Bool {
   @phase is :resting
@@ -608,6 +618,7 @@ pub fn Game.finish_exchange(edit self, now: Moment) {
   }
 
   claim identical(self, old self) or @spares_next_level(now)
+  claim identical(self, old self) or @spares_last_entries(now)
 
   if not @is_over() and @waiting_seats().is_empty() and @phase is :exchanging(exchange) {
     bank = exchange.finish()
@@ -620,6 +631,7 @@ pub fn Game.finish_exchange(edit self, now: Moment) {
 pub fn Game.skip_exchange(edit self, now: Moment) {
   claim @bank == old @bank
   claim identical(self, old self) or @spares_next_level(now)
+  claim identical(self, old self) or @spares_last_entries(now)
 
   if not @is_over() and @phase is :exchanging(exchange) and not exchange.has_begun() { @rest(now) }
 }

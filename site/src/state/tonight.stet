@@ -92,8 +92,8 @@ pub fn undo_entry(shown: Entry, game_start: Moment) -> Bool {
   attempt((it, moment) => it.evening.start == game_start and it.undo_entry(shown, moment))
 }
 
-// Returns false if the blinds are a jump that she hasn't confirmed, or are refused, as they are once
-// the level that she meant has begun.
+// Returns false if the blinds are a jump that she hasn't confirmed, or are refused, as they are
+// once the level that she meant has begun.
 pub fn set_next_blind(small_blind: SmallBlind, shown: [Level], confirmed: SmallBlind?) -> Bool {
   attempt((it, moment) => it.set_next_blind(small_blind, shown, moment, confirmed: confirmed))
 }
