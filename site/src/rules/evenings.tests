@@ -6,7 +6,7 @@ import ./chips { Count, Pile, Piles }
 import ./deal
 import ./entries { Entrant, LastLevel, Refusal, Terms }
 import ./game { Game }
-import ./samples { case_of, evening_of, minute }
+import ./samples { case_of, evening_of, minute, tournament_case }
 
 type Step =
   | wait(u8)
@@ -51,10 +51,12 @@ type Room {
   // For each entry that can still be undone, this has the game before it and the chips it took.
   recent: List<(Game, List<Pile>)> = [],
   host_blinds: Map<Int, Int> = Map(),  // These are the small blinds that were set, by position.
+  is_paused_for_entries: Bool = false,
 }
 
 fn Room.take_step(edit self, step: Step) {
   roster = copy @game.roster
+  (was_exchanging, left) = (@game.phase is :exchanging(_), @game.timer.time_left(@now))
   match step {
     :wait(minutes) => @now += 1m * Int(minutes)
     :wait_for_next => @wait_for_next()
@@ -79,6 +81,13 @@ fn Room.take_step(edit self, step: Step) {
       @game.finish_exchange(@now)
       expect @game.phase is not :exchanging(_)
     }
+  }
+
+  if was_exchanging and @game.phase is :resting {
+    @is_paused_for_entries = @game.levels.size == @last_entry_level and left < 2m
+    expect @game.timer.time_left(@now) == left
+  } else if step is :resume | :end_break and not @game.is_over() {
+    @is_paused_for_entries = false
   }
 
   @game.advance(@now)
@@ -262,6 +271,7 @@ fn Room.expect_same_clock(self, before: Game) {
 
 fn Room.check(self) {
   expect @game.undoable.size == @recent.size
+  expect @game.is_paused_for_entries == @is_paused_for_entries
   expect @in_case.all((_, count) => count >= 0)
   if @game.phase is not :exchanging(_) {
     expect @game.bank.stocks.all(stock => @in_case.get(stock.value) == stock.in_case())
@@ -360,5 +370,21 @@ test "blinds that are set at every stage are the ones that are played, whatever 
       room.take_step(step)
       room.check()
     }
+  }
+}
+
+// Nor is their exchange often in the last break for entries. The first one here follows level 6.
+test "a break that's paused for last entries lasts through anything but resuming or ending it" (
+  steps: List<Step>,
+) {
+  var room = open_room(tournament_case(), 8, 240, 6)
+  for step in [Step.wait(each(139, 141)), each(Step.trade_all(8), :skip_exchange)] {
+    room.take_step(step)
+  }
+
+  expect room.game.is_paused_for_entries
+  for step in steps {
+    room.take_step(step)
+    room.check()
   }
 }

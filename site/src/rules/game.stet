@@ -12,6 +12,9 @@ import ./timetable { Evening }
 
 pub const longest_evening = 12h
 
+// If an exchange leaves less than this before entries close, the break is paused.
+const least_time_for_entries = 2m
+
 pub data Level is Json { small_blind: Int, starts_at: Moment }
 
 // `exchanging` and `resting` are both breaks.
@@ -41,6 +44,8 @@ pub type Game {
   pub readonly undoable: List<Entry> = [],
   // This is the next level's small blind, if the host has set it.
   pub readonly host_blind: SmallBlind? = none,
+  // The clock has paused this break itself, since an exchange left too little of it for entries.
+  pub readonly is_paused_for_entries: Bool = false,
 }
   claim not @levels.is_empty() and @roster.names.size == @bank.players
   claim if @phase is :exchanging(exchange) { exchange.bank == @bank }
@@ -85,6 +90,19 @@ pub type Game {
     (old @levels).is_prefix_of(@levels) and @evening.level_minutes == old @evening.level_minutes
   }
   claim every method { @entry_terms == old @entry_terms }
+  // A break that's paused for last entries keeps them open, until the host resumes or ends it.
+  claim if @is_paused_for_entries {
+    @phase is :resting
+      and @timer.is_paused()
+      and @entry_terms is some(terms)
+      and @levels.size == terms.last_level
+  }
+  claim every pub method except [resume, end_break] {
+    if old @is_paused_for_entries { @is_paused_for_entries }
+  }
+  claim every pub method except [finish_exchange, skip_exchange] {
+    if @is_paused_for_entries { old @is_paused_for_entries }
+  }
   // Only the passing of time ends a level, and only a pause, an undone win or an entry moves its
   // end. Each of those claims to keep the time that's left.
   claim every pub method except [advance, end_break] {
@@ -335,6 +353,7 @@ fn Game.begin_level(edit self, small_blind: Int, at: Moment) {
   @timer = Timer(at + @evening.level_length())
   @levels_since_break += 1
   @host_blind = none
+  @is_paused_for_entries = false
 }
 
 fn break_for(bank: Bank, smallest_chip: Value) -> Phase {
@@ -364,7 +383,9 @@ pub fn Game.resume(edit self, now: Moment) {
     @timer == old @timer
   }
 
-  if not @is_over() { @timer.resume(now) }
+  if @is_over() { return }
+  @timer.resume(now)
+  @is_paused_for_entries = false
 }
 
 pub fn Game.knock_out(edit self, seat: Size, now: Moment) {
@@ -619,6 +640,7 @@ pub fn Game.finish_exchange(edit self, now: Moment) {
 
   claim identical(self, old self) or @spares_next_level(now)
   claim identical(self, old self) or @spares_last_entries(now)
+  claim identical(self, old self) or goes_on_resting(old self, self, now)
 
   if not @is_over() and @waiting_seats().is_empty() and @phase is :exchanging(exchange) {
     bank = exchange.finish()
@@ -632,14 +654,32 @@ pub fn Game.skip_exchange(edit self, now: Moment) {
   claim @bank == old @bank
   claim identical(self, old self) or @spares_next_level(now)
   claim identical(self, old self) or @spares_last_entries(now)
+  claim identical(self, old self) or goes_on_resting(old self, self, now)
 
   if not @is_over() and @phase is :exchanging(exchange) and not exchange.has_begun() { @rest(now) }
 }
 
-// If an exchange outlasted its break, the next level begins now, so that it isn't cut short.
+// The break goes on with the time that it had. It's newly paused only for last entries, and that's
+// just when it follows their last level and has less than two minutes left.
+spec fn goes_on_resting(before: Game, after: Game, now: Moment) -> Bool {
+  left = before.timer.time_left(now)
+  is_last_chance = before.entry_terms is some(terms) and before.levels.size == terms.last_level
+  after.timer.time_left(now) == left
+    and after.is_paused_for_entries == (is_last_chance and left < 2m)
+    and after.timer.is_paused() == (before.timer.is_paused() or after.is_paused_for_entries)
+}
+
+// If an exchange outlasted its break, the break ends no sooner than now, so that the next level
+// isn't cut short.
 fn Game.rest(edit self, now: Moment) {
   @phase = :resting
   if @timer.has_run_out(now) { @timer = Timer(now) }
+  if @entry_terms is some(terms)
+      and @levels.size == terms.last_level
+      and @timer.time_left(now) < least_time_for_entries {
+    @timer.pause(now)
+    @is_paused_for_entries = true
+  }
 }
 
 // The time that's left in the level or the break. The clock stands still once someone has won.

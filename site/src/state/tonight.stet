@@ -117,8 +117,12 @@ pub fn end(started_at: Moment) { @saved.change(it => it.end(started_at)) }
 
 // Winds a rehearsal on to the end of the running level or break.
 pub fn skip_ahead() {
-  change((it, moment) => it.resume(moment))
-  left = @game?.timer.time_left(@now) else return
+  catch_up()
+  moment = @now
+
+  // This doesn't catch up yet, or a break that was paused at 0:00 would cost the level after it.
+  save_change(it => it.resume(moment))
+  left = @game?.timer.time_left(moment) else return
   @saved.change(it => if it.is_rehearsal { it.seconds_skipped += left.seconds() })
   catch_up()
 }

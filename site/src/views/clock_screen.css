@@ -11,6 +11,7 @@
 
 .clock { display: grid; gap: 1.25rem; place-self: start center; width: min(100%, 20rem); }
 .controls { justify-content: center; }
+.last-entries { color: var(--primary); font-size: clamp(1.3rem, 2.2vw, 2.2rem); font-weight: 700; text-align: center; }
 .board { container-type: inline-size; text-align: center; }
 .board .eyebrow { font-size: max(0.8rem, 1.7cqi); }
 .blinds { font-weight: 700; letter-spacing: -0.02em; line-height: 1.15; white-space: nowrap; }

@@ -18,7 +18,13 @@ pub view ClockScreen(game: Game) {
   <main class="panels">
     if tonight.is_rehearsal { <RehearsalBar game={game}/> }
     <div class="stage">
-      <div class="clock"><Dial game={game}/><Controls game={game}/></div>
+      <div class="clock">
+        <Dial game={game}/>
+        <Controls game={game}/>
+        if game.is_paused_for_entries {
+          <p class="last-entries" role="alert">"Paused for last entries"</p>
+        }
+      </div>
       <div class="panels">
         <div class="board">
           if game.phase is not :exchanging(_) { <Blinds game={game}/> }

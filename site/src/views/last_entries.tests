@@ -1,5 +1,5 @@
 // An exchange takes up the break after the last level for entries.
-import test_tabs { BrowserTab, wait }
+import test_tabs { BrowserTab, open_tab, wait }
 import ../state/speaker { Speaker }
 import ./host { SilentSpeaker, clock_face, come_back_after, offered, start_with_entries }
 
@@ -38,4 +38,49 @@ test "an exchange that outlasts the last break for entries pauses it, so there's
   tab.click(each("Resume", "End the break"))
   expect clock_face(tab).starts_with("Level 7 | 20:00 |") and tab.is_visible("Entries closed")
   expect not tab.is_visible(notice)
+}
+
+test "the break is paused with the time that it has, if that's less than two minutes" {
+  set_time_limit(2m)
+  (time, face, is_paused) = each(
+    (5m, "Break | 5:00 |", false),
+    (8m, "Break | 2:00 |", false),
+    (8m + 1s, "Break | 1:59 |", true),
+    (8m + 30s, "Break | 1:30 |", true),
+  )
+
+  tab = exchange_after(time)
+  finish_exchange(tab)
+  expect clock_face(tab).starts_with(face) and tab.is_visible(notice) == is_paused
+  at_11_20 = come_back_after(tab, 10m - time)
+  expect clock_face(at_11_20).starts_with(if is_paused { face } else { "Level 7 | 20:00 |" })
+}
+
+test "any other break ends with its slow exchange" {
+  set_time_limit(2m)
+  tab = exchange_after(11m, through: each("Through level 3", "Through level 7", "None"))
+  finish_exchange(tab)
+  expect clock_face(tab).starts_with("Level 7 | 20:00 |") and tab.is_visible("Pause")
+}
+
+test "the notice is for a break that was paused already too, but not for a later pause" {
+  tab = exchange_after(9m)
+  tab.click("Pause")
+  expect not tab.is_visible(notice)
+  tab.click("Keep them for now")
+  expect clock_face(tab).starts_with("Break | 1:00 |") and tab.is_visible(notice)
+  tab.click("Resume")
+  wait(5s)
+  tab.click("Pause")
+  expect clock_face(tab).starts_with("Break | 0:55 |") and not tab.is_visible(notice)
+}
+
+test "a rehearsal skips from a break that's paused at 0:00 to the start of the next level" {
+  first = open_tab("/")
+  first.type("Rebuys and late arrivals", "Through level 6")
+  first.click("Rehearse it first")
+  for _ in 0..7 { first.click("Skip ahead") }
+  tab = come_back_after(first, 11m)
+  for button in ["Keep them for now", "Skip ahead"] { tab.click(button) }
+  expect clock_face(tab).starts_with("Level 7 | 20:00 |")
 }
