@@ -328,7 +328,7 @@ pub fn Game.is_behind(self, now: Moment) -> Bool {
 
 // Begins the level or the break that's planned next. Returns false if there's none.
 fn Game.begin_next(edit self) -> Bool {
-  proved require @phase is not :exchanging(_)
+  proved require @phase is not :exchanging(_) and not @timer.is_paused()
 
   at = @timer.ends_at
   coming = @coming_levels(at)
