@@ -1,6 +1,8 @@
 import test_tabs { becomes_true, css, open_tab, wait }
 import ./state/speaker { Speaker }
-import ./views/host { SilentSpeaker, come_back_after, start_game, start_with_entries }
+import ./views/host {
+  SilentSpeaker, come_back_after, eight_names, game_after, start_game, until_exchange,
+}
 
 with test_tabs, Speaker = SilentSpeaker {}
 
@@ -89,7 +91,7 @@ test "on a phone, each screen fits, and the clock is in sight as it starts" {
   first.click("Rehearse it first")
   expect not first.overflows_horizontally(css("html")) and first.bounding_box(css(".dial")).y > 0.0
 
-  tab = come_back_after(first, 130m)
+  tab = come_back_after(first, until_exchange)
   tab.resize(360, 740)
   expect not tab.overflows_horizontally(css("html"))
   tab.type("How many green", "64")
@@ -100,7 +102,7 @@ test "on a phone, each screen fits, and the clock is in sight as it starts" {
 test "on a phone, an entry fits from its name to the results" {
   set_time_limit(2m)
   name = "Bartholomew_Featherstonehaugh_the_Younger_of_Cholmondeley"
-  tab = start_with_entries(players: 2)
+  tab = start_game(players: 2, entries_through: 3)
   tab.resize(360, 740)
   tab.type("Late arrival's name", name)
   for button in [
@@ -128,13 +130,18 @@ test "on a phone, an entry fits from its name to the results" {
 
 test "random clicking and typing breaks nothing while entries are open" {
   set_time_limit(3m)
-  tab = start_with_entries(preset: "200 set", players: 3)
+  tab = start_game(preset: "200 set", players: 3, entries_through: 3)
   tab.click("Knock out Seat 1")
   tab.run_random_steps(80)
 }
 
 test "random clicking and typing breaks nothing, before a game or in an exchange" {
   set_time_limit(3m)
-  tab = if each(false, true) { come_back_after(start_game(), 130m) } else { open_tab("/") }
+  tab = if each(false, true) {
+    game_after(until_exchange, names: eight_names)
+  } else {
+    open_tab("/")
+  }
+
   tab.run_random_steps(80)
 }

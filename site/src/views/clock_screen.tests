@@ -1,6 +1,8 @@
 import test_tabs { BrowserTab, css, open_blank_tab, open_tab, wait }
 import ../state/speaker { Speaker }
-import ./host { SilentSpeaker, clock_face, come_back_after, shown, start_game }
+import ./host {
+  SilentSpeaker, clock_face, come_back_after, eight_names, game_after, shown, start_game,
+}
 
 with test_tabs, Speaker = SilentSpeaker {}
 
@@ -30,7 +32,7 @@ test "a pause holds the clock, even through a reload" {
 }
 
 test "the clock runs while the page is closed, and a break can be ended early" {
-  tab = come_back_after(start_game(), 59m)
+  tab = game_after(59m)
   expect clock_face(tab) == "Level 3 | 1:00 | 75 / 150 | Next: a break, then 100 / 200"
   wait(2m)
   expect clock_face(tab) == "Break | 9:00 | 100 / 200"
@@ -42,11 +44,7 @@ test "the clock runs while the page is closed, and a break can be ended early" {
 
 // Four players who go home at 11:00 AM reach their first break at 9:50.
 fn reach_break() -> BrowserTab {
-  tab = open_tab("/")
-  tab.type("Players", "4")
-  tab.type("Home by", "11:00")
-  tab.click("Start the clock")
-  come_back_after(tab, 50m)
+  come_back_after(start_game(players: 4, home_by: "11:00"), 50m)
 }
 
 test "ending a break starts the blinds that it showed, even after a pause or a reload" {
@@ -93,7 +91,7 @@ test "a tab that still shows the last game's break can't start its blinds in the
 }
 
 test "two tabs that both see a level end move on by just one level" {
-  first = come_back_after(start_game(), 19m)
+  first = game_after(19m)
   second = open_tab("/")
   wait(70s)
   second.click("Pause")
@@ -103,7 +101,7 @@ test "two tabs that both see a level end move on by just one level" {
 }
 
 test "ending a game takes a second answer" {
-  tab = start_game()
+  tab = start_game(names: eight_names)
   tab.click("End game")
   tab.click("Keep playing")
   expect tab.is_visible("Level 1")
@@ -124,7 +122,7 @@ test "a question that was left open in one tab can't end the next game" {
 }
 
 test "a tab that hasn't heard of a game shows it, and doesn't start another over it" {
-  elsewhere = start_game()
+  elsewhere = start_game(names: eight_names)
   elsewhere.click("Knock out Bo")
   tab = open_tab("/", browser: "asleep")
   tab.store(:local, "tonight", elsewhere.stored(:local, "tonight"), is_heard: false)

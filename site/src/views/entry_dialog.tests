@@ -4,7 +4,8 @@ import ../rules/chips { Color }
 import ../rules/form { Form, Row }
 import ../state/speaker { Speaker }
 import ./host {
-  SilentSpeaker, clock_face, come_back_after, figures, offered, shown, start_with_entries,
+  SilentSpeaker, clock_face, come_back_after, figures, game_after, offered, shown, start_game,
+  until_exchange,
 }
 
 with test_tabs, Speaker = SilentSpeaker {}
@@ -13,7 +14,7 @@ fn in_play(tab: BrowserTab) -> List<Text> { shown(tab, ".in-play .sr-only") }
 
 test "a rebuy is shown first, and counts once it's handed over" {
   set_time_limit(2m)
-  tab = come_back_after(start_with_entries(), 25m)
+  tab = game_after(25m, entries_through: 3)
   expect tab.is_visible("Entries open through level 3")
   tab.click("Knock out Seat 3")
   tab.click("Rebuy Seat 3")
@@ -43,7 +44,7 @@ fn add_player(tab: BrowserTab) {
 }
 
 test "late arrivals steepen the schedule, and undoing them all puts everything back" {
-  tab = come_back_after(start_with_entries(), 25m)
+  tab = game_after(25m, entries_through: 3)
   before = tab.screen()
   expect shown(tab, ".schedule tbody tr > *").last() == "1,000 / 2,000"
   for seat in 9..=12 {
@@ -59,7 +60,7 @@ test "late arrivals steepen the schedule, and undoing them all puts everything b
 }
 
 test "an undo says which chips to take back, and takes back only the entry that it named" {
-  first = start_with_entries()
+  first = start_game(entries_through: 3)
   second = open_tab("/")
   for _ in 0..2 { add_player(first) }
   for tab in [first, second] { tab.click("Undo Seat 10's arrival") }
@@ -70,7 +71,7 @@ test "an undo says which chips to take back, and takes back only the entry that 
 }
 
 test "undoing the runner-up's rebuy brings back the results, which still cost no playing time" {
-  first = come_back_after(start_with_entries(players: 2), 5m)
+  first = come_back_after(start_game(players: 2, entries_through: 3), 5m)
   first.click("Knock out Seat 1")
   second = come_back_after(first, 30m)
   second.click("Rebuy for Seat 1")
@@ -84,13 +85,13 @@ test "undoing the runner-up's rebuy brings back the results, which still cost no
 }
 
 test "a game without entries says nothing of them" {
-  tab = start_with_entries(through: "None")
+  tab = start_game()
   tab.click("Knock out Seat 3")
   for word in ["Rebuy", "Add a player", "Entries"] { expect not tab.screen().contains(word) }
 }
 
 test "neither Cancel, a reload nor Bring back gives any chips" {
-  tab = start_with_entries()
+  tab = start_game(entries_through: 3)
   tab.click("Knock out Seat 3")
   tab.click("Rebuy Seat 3")
   if each(false, true) { tab.reload() } else { tab.click("Cancel") }
@@ -100,7 +101,7 @@ test "neither Cancel, a reload nor Bring back gives any chips" {
 }
 
 test "a late arrival takes the next seat, counts in the places and has a turn in an exchange" {
-  first = come_back_after(start_with_entries(), 25m)
+  first = game_after(25m, entries_through: 3)
   first.click("Knock out Seat 3")
   first.type("Late arrival's name", " Seat 2 ")
   expect shown(first, ".refusal") == []
@@ -116,7 +117,7 @@ test "a late arrival takes the next seat, counts in the places and has a turn in
   expect figures(first) == ["8 of 9", "5,625"] and shown(first, ".place") == ["9th"]
   expect first.is_visible("Undo Seat 9's arrival")
 
-  tab = come_back_after(first, 105m)
+  tab = come_back_after(first, until_exchange - 25m)
   expect tab.is_visible("Retire the green 25s") and shown(tab, ".undo") == []
   for _ in 0..7 { trade(tab, "green", "8") }
   expect tab.is_visible("Seat 9 hands in") and not tab.is_visible("Finish the exchange")
@@ -130,7 +131,7 @@ fn trade(tab: BrowserTab, color: Str, count: Str) {
 }
 
 test "typing a name sets off no shortcut, and Enter shows the stack but doesn't hand it over" {
-  tab = start_with_entries()
+  tab = start_game(entries_through: 3)
   tab.press_in("Late arrival's name", "p")
   tab.type("Late arrival's name", "Pip")
   for _ in 0..2 { tab.press("enter") }
@@ -140,7 +141,7 @@ test "typing a name sets off no shortcut, and Enter shows the stack but doesn't 
 }
 
 test "nobody can be added to a game of 30, but a player who's out can rebuy" {
-  tab = start_with_entries(players: 30)
+  tab = start_game(players: 30, entries_through: 3)
   expect tab.is_disabled("Add a player") and tab.is_visible("All 30 seats are taken")
   tab.click("Knock out Seat 30")
   tab.click("Rebuy Seat 30")
@@ -149,7 +150,7 @@ test "nobody can be added to a game of 30, but a player who's out can rebuy" {
 }
 
 test "a stack that's still on show when the next level begins can't be handed over" {
-  first = come_back_after(start_with_entries(), 65m)
+  first = game_after(65m, entries_through: 3)
   for seat in [1, 2] { first.click("Knock out Seat {seat}") }
   first.click("Rebuy Seat 1")
   first.click("Hand over")
@@ -170,14 +171,14 @@ test "a stack that's still on show when the next level begins can't be handed ov
 }
 
 test "ending the break closes entries too" {
-  tab = come_back_after(start_with_entries(), 65m)
+  tab = game_after(65m, entries_through: 3)
   expect tab.is_visible("Entries open through level 3")
   tab.click("End the break")
   expect tab.is_visible("Entries closed")
 }
 
 test "the host is warned of a stack that leaves no exchange, and told when the case runs out" {
-  tab = come_back_after(start_with_entries(preset: "200 set"), 25m)
+  tab = come_back_after(start_game(preset: "200 set", entries_through: 3), 25m)
   for seat in 1..=3 { tab.click("Knock out Seat {seat}") }
   tab.click("Rebuy Seat 1")
   expect offered(tab) == "Give 150 to Seat 1 | 6 blue"
@@ -198,15 +199,12 @@ test "the host is warned of a stack that leaves no exchange, and told when the c
 }
 
 test "no entry is made during an exchange, and after it a stack is rounded up" {
-  first = come_back_after(
-    start_with_entries(preset: "300 set", players: 16, through: "Through level 7"),
-    25m,
-  )
+  first = come_back_after(start_game(preset: "300 set", players: 16, entries_through: 7), 25m)
   first.click("Add a player")
   expect offered(first) == "Give 1,195 to Seat 17 | 4 white | 3 red | 1 green | 2 black"
   first.click("Cancel")
 
-  tab = come_back_after(first, 105m)
+  tab = come_back_after(first, until_exchange - 25m)
   expect tab.is_visible("Retire the white 5s") and tab.is_disabled("Add a player")
   expect tab.is_visible("No entry can be made until the exchange is finished or put off")
   tab.click("Knock out Seat 1")
@@ -220,14 +218,14 @@ test "no entry is made during an exchange, and after it a stack is rounded up" {
 }
 
 test "three chips are too few for a stack" {
-  tab = start_with_entries(home_by: "11:00")
+  tab = start_game(home_by: "11:00", entries_through: 3)
   tab.click("Knock out Seat 1")
   tab.click("Rebuy Seat 1")
   expect offered(tab) == "Give 3,000 to Seat 1 | 2 purple | 2 yellow"
 }
 
 test "one large chip is a stack only once the smaller ones have gone" {
-  tab = start_with_entries(preset: "300 set", players: 10, home_by: "11:00")
+  tab = start_game(preset: "300 set", players: 10, home_by: "11:00", entries_through: 3)
 
   // The first stack of reds takes the ones that would have bought the whites.
   warned = "20 red | That leaves too few chips in the case for an exchange, so the white 5s will stay in play all evening."
@@ -257,7 +255,7 @@ test "an entry can be made in a paused rehearsal, and leaves its clock alone" {
 }
 
 test "two tabs that show the same rebuy give it once, even if one hasn't heard of the other" {
-  tab = start_with_entries()
+  tab = start_game(entries_through: 3)
   tab.click("Knock out Seat 3")
   elsewhere = open_tab("/", browser: "elsewhere")
   elsewhere.store(:local, "tonight", tab.stored(:local, "tonight"))
@@ -270,7 +268,7 @@ test "two tabs that show the same rebuy give it once, even if one hasn't heard o
 }
 
 test "the chips on show don't change when another tab takes them, and can't be handed over" {
-  first = start_with_entries(preset: "200 set")
+  first = start_game(preset: "200 set", entries_through: 3)
   second = open_tab("/")
   first.click("Knock out Seat 1")
   first.click("Rebuy Seat 1")
@@ -282,7 +280,7 @@ test "the chips on show don't change when another tab takes them, and can't be h
 }
 
 test "a stack that was left on show can't be handed over in the next game" {
-  first = start_with_entries()
+  first = start_game(entries_through: 3)
   second = open_tab("/")
   first.click("Add a player")
   second.click("End game")
@@ -294,7 +292,7 @@ test "a stack that was left on show can't be handed over in the next game" {
 
 test "at any width, no row moves on a knockout, and no button comes where Knock out was" {
   set_time_limit(2m)
-  start_with_entries().close()
+  start_game(entries_through: 3).close()
   tab = open_blank_tab()
   if each(false, true) { tab.add_touch_screen() }
   tab.visit("/")

@@ -1,11 +1,10 @@
 import test_tabs { BrowserTab, css, open_tab }
 import ../state/speaker { Speaker }
-import ./host { SilentSpeaker, clock_face, come_back_after, shown, start_game }
+import ./host {
+  SilentSpeaker, clock_face, come_back_after, eight_names, game_after, shown, until_exchange,
+}
 
 with test_tabs, Speaker = SilentSpeaker {}
-
-// At the second break, 64 greens are on the table, and 86 blacks are in the case.
-fn reach_exchange() -> BrowserTab { come_back_after(start_game(), 130m) }
 
 fn trade(tab: BrowserTab, counts: [Int]) {
   for count in counts {
@@ -15,7 +14,7 @@ fn trade(tab: BrowserTab, counts: [Int]) {
 }
 
 test "a swap and its rounding are shown before it's made, and are then kept in the ledger" {
-  tab = reach_exchange()
+  tab = game_after(until_exchange, names: eight_names)
   expect tab.is_visible("Retire the green 25s") and tab.is_visible("Ada hands in")
   tab.type("How many green", "9")
   expect shown(tab, ".sum") == ["225 becomes 300, rounded up by 75"]
@@ -34,7 +33,7 @@ test "a swap and its rounding are shown before it's made, and are then kept in t
 }
 
 test "a finished exchange retires the color, and adds its rounding to the stacks" {
-  tab = reach_exchange()
+  tab = game_after(until_exchange)
   trade(tab, [9, 1, 13, 0, 17, 8, 10, 6])
   expect tab.is_visible("Everyone has traded, and every small chip is back in the case.")
   expect shown(tab, ".totals")
@@ -46,7 +45,7 @@ test "a finished exchange retires the color, and adds its rounding to the stacks
 
 test "Enter does nothing until there's a count, so pressing it twice skips nobody" {
   set_time_limit(2m)
-  tab = reach_exchange()
+  tab = game_after(until_exchange, names: eight_names)
   trade(tab, [9])
   tab.type("How many green", each("", "-1", "2.5", "lots"))
   tab.press("enter")
@@ -54,7 +53,7 @@ test "Enter does nothing until there's a count, so pressing it twice skips nobod
 }
 
 test "a count that's more than the table has is refused, and an earlier slip can be recounted" {
-  tab = reach_exchange()
+  tab = game_after(until_exchange, names: eight_names)
   trade(tab, [60, 5])
   expect tab.has_text(css(".miscount"), "left on the table: 4 green.")
     and tab.is_visible("Bo hands in")
@@ -68,7 +67,7 @@ test "a count that's more than the table has is refused, and an earlier slip can
 }
 
 test "players can go out of turn, those who are out have none, and missing chips are pointed out" {
-  tab = reach_exchange()
+  tab = game_after(until_exchange, names: eight_names)
   tab.type("How many green", "7")
   tab.click("Cy")
   expect tab.is_visible("Cy hands in") and tab.value("How many green") == ""
@@ -82,7 +81,7 @@ test "players can go out of turn, those who are out have none, and missing chips
 }
 
 test "the next level waits for a slow exchange, and then runs in full" {
-  first = reach_exchange()
+  first = game_after(until_exchange)
   trade(first, [8])
   tab = come_back_after(first, 15m)
   expect clock_face(tab) == "Break | 0:00" and not tab.is_visible("Keep them for now")
@@ -92,7 +91,7 @@ test "the next level waits for a slow exchange, and then runs in full" {
 }
 
 test "chips that were kept are retired at the next break, along with the next color" {
-  first = reach_exchange()
+  first = game_after(until_exchange, names: eight_names)
   first.click("Keep them for now")
   expect shown(first, ".in-play .sr-only").has("green 25")
   tab = come_back_after(first, 70m)
@@ -103,7 +102,7 @@ test "chips that were kept are retired at the next break, along with the next co
 }
 
 test "two tabs share one exchange, and a late undo in one can't reopen it" {
-  first = reach_exchange()
+  first = game_after(until_exchange, names: eight_names)
   second = open_tab("/")
   second.type("How many green", "40")
   trade(first, [9])
@@ -123,7 +122,7 @@ test "two tabs share one exchange, and a late undo in one can't reopen it" {
 }
 
 test "a question that was left open in one tab can't undo a later swap" {
-  first = reach_exchange()
+  first = game_after(until_exchange, names: eight_names)
   trade(first, [9])
   second = open_tab("/")
   for tab in [first, second] { tab.click("Recount Ada") }
@@ -144,7 +143,7 @@ fn height_of_turn(tab: BrowserTab) -> F64 {
 }
 
 test "on a phone, the rounding comes between the count and the button, within 400 pixels" {
-  tab = reach_exchange()
+  tab = game_after(until_exchange)
   tab.resize(390, 800)
   tab.type("How many green", "9")
   expect shown(tab, ".sum") == ["225 becomes 300, rounded up by 75"]
@@ -180,7 +179,7 @@ test "on a phone, a swap of any size has its rounding in sight above its button"
 }
 
 test "at any width, the rounding is above the button or beside it" {
-  tab = reach_exchange()
+  tab = game_after(until_exchange, names: eight_names)
   tab.type("How many green", "9")
   for width in 320..=1280 by 40 {
     tab.resize(width, 800)
@@ -195,7 +194,7 @@ const game_in_exchange: [u8] = embed "game_in_exchange.json"
 test "an exchange that an earlier version saved goes on, in a game without entries" {
   first = open_tab("/")
   first.store(:local, "tonight", game_in_exchange.utf8())
-  tab = come_back_after(first, 133m)
+  tab = come_back_after(first, until_exchange + 3m)
   expect clock_face(tab) == "Break | 7:00" and tab.is_visible("Recount Ada")
   trade(tab, [10, 9, 9, 9, 9, 9])
   tab.click("Finish the exchange")

@@ -10,11 +10,36 @@ pub SilentSpeaker is Speaker {
   fn play(self, _chime: Chime) {}
 }
 
-pub fn start_game() -> BrowserTab {
+pub const eight_names = "Ada, Bo, Cy, Di, Ed, Flo, Gus, Hal"
+
+// The break after level 6 begins at 11:10 AM, and retires the green 25s. There are then 64 greens
+// on the table, and 86 blacks in the case.
+pub const until_exchange = 130m
+
+// Starts the clock from the opening form, with only the changes that are given.
+pub fn start_game(
+  preset: Str? = none,
+  players: Int? = none,
+  home_by: Str? = none,
+  names: Str? = none,
+  entries_through: Int? = none,
+) -> BrowserTab {
   tab = open_tab("/")
-  tab.type("Names, if you like", "Ada, Bo, Cy, Di, Ed, Flo, Gus, Hal")
+  if preset is some(label) { tab.click(label) }
+  if players is some(count) { tab.type("Players", "{count}") }
+  if home_by is some(time) { tab.type("Home by", time) }
+  if names is some(typed) { tab.type("Names, if you like", typed) }
+  if entries_through is some(level) {
+    tab.type("Rebuys and late arrivals", "Through level {level}")
+  }
+
   tab.click("Start the clock")
   tab
+}
+
+// Starts the usual game, and comes back to it this much later.
+pub fn game_after(time: Duration, names: Str? = none, entries_through: Int? = none) -> BrowserTab {
+  come_back_after(start_game(names: names, entries_through: entries_through), time)
 }
 
 // Closes the page, and opens it again later.
@@ -46,21 +71,6 @@ pub fn schedule(tab: BrowserTab) -> List<Text> {
   var lines = List<Text>()
   for cells in shown(tab, ".schedule tbody tr > *").chunks(3) { lines.push(cells.join(", ")) }
   lines
-}
-
-pub fn start_with_entries(
-  preset: Str = "500 set",
-  players: Int = 8,
-  home_by: Str = "13:00",
-  through: Str = "Through level 3",
-) -> BrowserTab {
-  tab = open_tab("/")
-  tab.click(preset)
-  tab.type("Players", "{players}")
-  tab.type("Home by", home_by)
-  tab.type("Rebuys and late arrivals", through)
-  tab.click("Start the clock")
-  tab
 }
 
 // The players who are left, and their average stack.

@@ -1,18 +1,11 @@
 // An exchange takes up the break after the last level for entries.
 import test_tabs { BrowserTab, open_tab, wait }
 import ../state/speaker { Speaker }
-import ./host { SilentSpeaker, clock_face, come_back_after, offered, start_with_entries }
+import ./host { SilentSpeaker, clock_face, come_back_after, game_after, offered, until_exchange }
 
 with test_tabs, Speaker = SilentSpeaker {}
 
 const notice = "Paused for last entries"
-
-// Seat 3 went out at 11:09 AM, and this is how long the exchange has gone on since 11:10.
-fn exchange_after(time: Duration, through: Str = "Through level 6") -> BrowserTab {
-  tab = come_back_after(start_with_entries(through: through), 129m)
-  tab.click("Knock out Seat 3")
-  come_back_after(tab, 1m + time)
-}
 
 fn finish_exchange(tab: BrowserTab) {
   while tab.is_visible("How many green") {
@@ -25,7 +18,9 @@ fn finish_exchange(tab: BrowserTab) {
 
 test "an exchange that outlasts the last break for entries pauses it, so there's time to rebuy" {
   set_time_limit(2m)
-  first = exchange_after(11m)
+  before = game_after(until_exchange - 1m, entries_through: 6)
+  before.click("Knock out Seat 3")
+  first = come_back_after(before, 12m)
   if each(false, true) { first.click("Keep them for now") } else { finish_exchange(first) }
   expect clock_face(first).starts_with("Break | 0:00 |") and first.is_visible(notice)
 
@@ -49,7 +44,8 @@ test "the break is paused with the time that it has, if that's less than two min
     (8m + 30s, "Break | 1:30 |", true),
   )
 
-  tab = exchange_after(time)
+  tab = game_after(until_exchange + time, entries_through: 6)
+  tab.click("Knock out Seat 3")
   finish_exchange(tab)
   expect clock_face(tab).starts_with(face) and tab.is_visible(notice) == is_paused
   at_11_20 = come_back_after(tab, 10m - time)
@@ -58,13 +54,15 @@ test "the break is paused with the time that it has, if that's less than two min
 
 test "any other break ends with its slow exchange" {
   set_time_limit(2m)
-  tab = exchange_after(11m, through: each("Through level 3", "Through level 7", "None"))
+  tab = game_after(until_exchange + 11m, entries_through: each(some(3), some(7), none))
+  tab.click("Knock out Seat 3")
   finish_exchange(tab)
   expect clock_face(tab).starts_with("Level 7 | 20:00 |") and tab.is_visible("Pause")
 }
 
 test "the notice is for a break that was paused already too, but not for a later pause" {
-  tab = exchange_after(9m)
+  tab = game_after(until_exchange + 9m, entries_through: 6)
+  tab.click("Knock out Seat 3")
   tab.click("Pause")
   expect not tab.is_visible(notice)
   tab.click("Keep them for now")

@@ -1,17 +1,11 @@
 import test_tabs { BrowserTab, css, open_blank_tab, open_tab, wait }
 import ../state/speaker { Speaker }
 import ./host {
-  SilentSpeaker, clock_face, come_back_after, schedule, shown, start_with_entries, unheard_by,
+  SilentSpeaker, clock_face, come_back_after, game_after, schedule, shown, unheard_by,
+  until_exchange,
 }
 
 with test_tabs, Speaker = SilentSpeaker {}
-
-// The game that the form first offers, some time after its start at 9:00 AM.
-fn game_after(time: Duration) -> BrowserTab {
-  tab = open_tab("/")
-  tab.click("Start the clock")
-  come_back_after(tab, time)
-}
 
 fn type_blind(tab: BrowserTab, amount: Str) { tab.type(css(".set-blinds input"), amount) }
 
@@ -153,8 +147,8 @@ test "a jump is measured from the last level that began, and a refusal comes fir
     (25m, "475", ""),
     (25m, "500", jump("50 / 100", "500 / 1,000")),
     (65m, "750", jump("75 / 150", "750 / 1,500")),
-    (130m, "1900", ""),
-    (130m, "2000", jump("200 / 400", "2,000 / 4,000")),
+    (until_exchange, "1900", ""),
+    (until_exchange, "2000", jump("200 / 400", "2,000 / 4,000")),
   )
 
   tab = game_after(time)
@@ -202,7 +196,7 @@ test "nor in a tab that hasn't heard that it has" {
 }
 
 test "a question gives way to a refusal if an exchange begins that couldn't pay it" {
-  tab = game_after(130m - 5s)
+  tab = game_after(until_exchange - 5s)
   set_blind(tab, "2050")
   expect tab.is_visible("Set anyway")
   wait(5s)
@@ -242,7 +236,7 @@ test "a rehearsal skips ahead to the blinds that were set" {
 }
 
 test "entries, and undoing them, leave set blinds alone" {
-  tab = come_back_after(start_with_entries(), 5m)
+  tab = game_after(5m, entries_through: 3)
   set_blind(tab, "100")
   for _ in 0..4 {
     tab.click("Add a player")
@@ -260,7 +254,7 @@ test "entries, and undoing them, leave set blinds alone" {
 }
 
 test "blinds that need the 25s keep them through the break, and the form says so" {
-  tab = game_after(115m)
+  tab = game_after(until_exchange - 15m)
   note = "The break won't retire the small chips that are needed to pay these."
   expect schedule(tab)[1] == "11:10 AM, Break, Retire green 25s"
   tab.click("Change")
@@ -278,7 +272,7 @@ test "blinds that need the 25s keep them through the break, and the form says so
 
 // With this amount set, the 25s are retired at 11:10 AM.
 fn exchange_with_400_set() -> BrowserTab {
-  tab = game_after(115m)
+  tab = game_after(until_exchange - 15m)
   set_blind(tab, "400")
   come_back_after(tab, 15m)
 }
@@ -314,7 +308,7 @@ test "an exchange announces nothing once the blinds are left to the clock" {
 }
 
 test "an exchange offers Change though nothing was set, even once it has outlasted its break" {
-  first = game_after(130m - 5s)
+  first = game_after(until_exchange - 5s)
   wait(5s)
   expect first.is_focused("How many green") and announced(first) == ""
   expect first.is_visible("Change") and not first.has_text(css(".stage"), " / ")

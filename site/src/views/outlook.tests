@@ -1,6 +1,8 @@
 import test_tabs { BrowserTab, css, open_tab }
 import ../state/speaker { Speaker }
-import ./host { SilentSpeaker, clock_face, come_back_after, schedule, shown, start_game }
+import ./host {
+  SilentSpeaker, clock_face, come_back_after, eight_names, game_after, schedule, shown, start_game,
+}
 
 with test_tabs, Speaker = SilentSpeaker {}
 
@@ -38,7 +40,7 @@ test "the longest schedule is shown to its end" {
 }
 
 test "moving the finish replans the coming levels, and leaves the running one" {
-  tab = come_back_after(start_game(), 25m)
+  tab = game_after(25m)
   for _ in 0..9 { tab.click("Finish 15 min sooner") }
   tab.click("15 min later")
   expect shown(tab, ".figures dd").has("11:00 AM")
@@ -50,7 +52,7 @@ test "moving the finish replans the coming levels, and leaves the running one" {
 }
 
 test "the page says when the plan has steepened or eased, and by how much" {
-  first = start_game()
+  first = start_game(names: eight_names)
   expect shown(first, ".drift") == []
   tab = come_back_after(first, 95m)
   expect shown(tab, ".drift") == [
@@ -64,7 +66,7 @@ test "the page says when the plan has steepened or eased, and by how much" {
 }
 
 test "the chart draws each level at its time and its height, beside the opening plan" {
-  tab = come_back_after(start_game(), 95m)
+  tab = game_after(95m)
   expect ["played", "running", "planned"].map(status => tab.count(css(".bar.{status}")))
     == [4, 1, 6]
   expect shown(tab, ".axes text") == ["3,000 big blind", "1,500", "9:00 AM", "1:00 PM"]

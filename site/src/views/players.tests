@@ -1,8 +1,8 @@
 import test_tabs { BrowserTab, open_tab, wait }
 import ../state/speaker { Speaker }
 import ./host {
-  SilentSpeaker, clock_face, come_back_after, figures, offered, shown, start_game,
-  start_with_entries,
+  SilentSpeaker, clock_face, come_back_after, eight_names, figures, game_after, offered, shown,
+  start_game, until_exchange,
 }
 
 with test_tabs, Speaker = SilentSpeaker {}
@@ -12,7 +12,7 @@ fn knock_out(tab: BrowserTab, names: [Str]) {
 }
 
 test "knockouts change the figures and the next level, but not the running one" {
-  tab = come_back_after(start_game(), 95m)
+  tab = game_after(95m, names: eight_names)
   expect clock_face(tab) == "Level 5 | 15:00 | 150 / 300 | Next: 200 / 400"
   knock_out(tab, ["Cy", "Ada", "Hal", "Bo", "Di", "Ed"])
   expect clock_face(tab) == "Level 5 | 15:00 | 150 / 300 | Next: 150 / 300"
@@ -25,7 +25,7 @@ test "knockouts change the figures and the next level, but not the running one" 
 }
 
 test "a double click knocks out one player, who stays out" {
-  tab = start_game()
+  tab = start_game(names: eight_names)
   tab.point_at("Knock out Bo", 5.0, 10.0)
   for _ in 0..2 {
     tab.pointer_down()
@@ -36,7 +36,7 @@ test "a double click knocks out one player, who stays out" {
 }
 
 test "the results name the winner, the order and how near the finish it was" {
-  early = start_game()
+  early = start_game(names: eight_names)
   knock_out(early, ["Ada", "Hal", "Bo", "Di", "Ed"])
   tab = come_back_after(early, 100m)
   knock_out(tab, ["Gus", "Flo"])
@@ -56,11 +56,7 @@ test "the results name the winner, the order and how near the finish it was" {
 
 test "a game can end on time, or late" {
   (length, ending) = each((30m, "9:30 AM, right on time"), (41m, "9:41 AM, 11 minutes late"))
-  first = open_tab("/")
-  first.type("Players", "2")
-  first.type("Home by", "09:30")
-  first.click("Start the clock")
-  tab = come_back_after(first, length)
+  tab = come_back_after(start_game(players: 2, home_by: "09:30"), length)
   tab.click("Knock out Seat 1")
   expect shown(tab, "h1, .ending") == ["Seat 2 wins", "The last hand was at {ending}."]
 }
@@ -68,7 +64,7 @@ test "a game can end on time, or late" {
 const all_but_hal = ["Ada", "Bo", "Cy", "Di", "Ed", "Flo", "Gus"]
 
 test "a win that's undone half an hour later brings back its level, running or paused" {
-  first = come_back_after(start_game(), 95m)
+  first = game_after(95m, names: eight_names)
   is_paused = each(false, true)
   if is_paused { first.click("Pause") }
   knock_out(first, all_but_hal)
@@ -83,7 +79,7 @@ test "a win that's undone half an hour later brings back its level, running or p
 }
 
 test "a win that's undone brings back its break, and the next level comes in full" {
-  first = come_back_after(start_game(), 63m)
+  first = game_after(63m, names: eight_names)
   knock_out(first, all_but_hal)
   second = come_back_after(first, 30m)
   second.click("Undo the last knockout")
@@ -93,7 +89,7 @@ test "a win that's undone brings back its break, and the next level comes in ful
 }
 
 test "a win that's undone brings back its exchange, with the swaps that were made" {
-  first = come_back_after(start_game(), 132m)
+  first = game_after(until_exchange + 2m, names: eight_names)
   first.type("How many green", "9")
   first.press("enter")
   knock_out(first, all_but_hal)
@@ -104,7 +100,7 @@ test "a win that's undone brings back its exchange, with the swaps that were mad
 }
 
 test "the runner-up can rebuy from the results, which restarts the clock, running or paused" {
-  first = come_back_after(start_with_entries(players: 2), 5m)
+  first = come_back_after(start_game(players: 2, entries_through: 3), 5m)
   is_paused = each(false, true)
   if is_paused { first.click("Pause") }
   first.click("Knock out Seat 1")
@@ -123,7 +119,7 @@ test "the runner-up can rebuy from the results, which restarts the clock, runnin
 }
 
 test "the results list each player once, with their rebuys" {
-  tab = start_with_entries(players: 2)
+  tab = start_game(players: 2, entries_through: 3)
   tab.click("Add a player")
   tab.click("Hand over")
   for _ in 0..2 {
@@ -139,7 +135,7 @@ test "the results list each player once, with their rebuys" {
 }
 
 test "the results offer no rebuy without entries, or once they've closed" {
-  first = start_with_entries(players: 2, through: each("None", "Through level 1"))
+  first = start_game(players: 2, entries_through: each(none, some(1)))
   tab = come_back_after(first, 20m)
   tab.click("Knock out Seat 1")
   expect tab.is_visible("Seat 2 wins") and not tab.screen().contains("Rebuy")

@@ -1,4 +1,4 @@
-import test_tabs { BrowserTab, css, open_tab, role, wait }
+import test_tabs { BrowserTab, css, open_tab, wait }
 import ../rules/chips { Color }
 import ../rules/form { whole_number }
 import ../rules/presets { Preset }

@@ -1,16 +1,11 @@
 // The clock moves on while the host is typing.
 import test_tabs { BrowserTab, css, wait }
 import ../state/speaker { Speaker }
-import ./host { SilentSpeaker, clock_face, come_back_after, figures, shown, start_with_entries }
+import ./host { SilentSpeaker, clock_face, figures, game_after, shown, until_exchange }
 
 with test_tabs, Speaker = SilentSpeaker {}
 
 const name_field = "Late arrival's name"
-
-// It's five seconds before this time is up.
-fn just_before(time: Duration, through: Str = "None") -> BrowserTab {
-  come_back_after(start_with_entries(through: through), time - 5s)
-}
 
 // Presses each key wherever the focus is, as someone does who's looking at the keyboard.
 fn type_on(tab: BrowserTab, text: Str) {
@@ -31,7 +26,7 @@ fn has_nobody_traded(tab: BrowserTab) -> Bool {
 }
 
 test "blinds that are being typed as an exchange begins are judged by the exchange's rules" {
-  tab = just_before(130m)
+  tab = game_after(until_exchange - 5s)
   tab.click("Change")
   type_across(tab, "2", "50")
   expect has_nobody_traded(tab) and tab.value("Small blind for level 7") == "250"
@@ -42,7 +37,7 @@ test "blinds that are being typed as an exchange begins are judged by the exchan
 }
 
 test "blinds that were set can be changed as an exchange begins" {
-  tab = just_before(130m)
+  tab = game_after(until_exchange - 5s)
   tab.click("Change")
   type_on(tab, "400")
   tab.click("Set")
@@ -52,7 +47,7 @@ test "blinds that were set can be changed as an exchange begins" {
 }
 
 test "a name that's being typed as entries close stays in its field, until that's left" {
-  tab = just_before(20m, through: "Through level 1")
+  tab = game_after(20m - 5s, entries_through: 1)
   tab.click(name_field)
   type_across(tab, "Jo", "seph")
   expect tab.value(name_field) == "Joseph" and shown(tab, ".add-player + p") == ["Entries closed"]
@@ -64,7 +59,7 @@ test "a name that's being typed as entries close stays in its field, until that'
 
 test "a closed field outlasts a look at another window, and the click that leaves it still counts" {
   set_time_limit(2m)
-  tab = just_before(20m, through: "Through level 1")
+  tab = game_after(20m - 5s, entries_through: 1)
   for step in ["Add a player", "Hand over", name_field] { tab.click(step) }
   type_across(tab, "Jo", "seph")
   tab.fire_event(name_field, "blur")
@@ -78,7 +73,7 @@ test "a closed field outlasts a look at another window, and the click that leave
 }
 
 test "a name that's being typed as an exchange begins stays in its field, and adds nobody" {
-  tab = just_before(130m, through: "Through level 6")
+  tab = game_after(until_exchange - 5s, entries_through: 6)
   tab.click(name_field)
   type_across(tab, "Seat ", "9")
   expect has_nobody_traded(tab) and tab.value(name_field) == "Seat 9" and shown(tab, "dialog") == []
@@ -95,7 +90,7 @@ const turns_of_the_clock = [(20, 1), (20, 2), (60, 3), (70, 3), (70, 4), (130, 6
 test "in any field, at any turn of the clock, typing stays in the field and does nothing else" {
   set_time_limit(2m)
   (minutes, last_level) = each(turns_of_the_clock)
-  tab = just_before(1m * minutes, through: "Through level {last_level}")
+  tab = game_after(1m * minutes - 5s, entries_through: last_level)
   tab.click("Change")
   fields = [css(".set-blinds input"), css(".add-player input")]
   expect tab.count(css("input, textarea, select")) == fields.size
@@ -113,7 +108,7 @@ test "in any field, at any turn of the clock, typing stays in the field and does
 }
 
 test "an exchange takes the focus from anywhere but a field, even one that has been typed in" {
-  tab = just_before(130m, through: "Through level 6")
+  tab = game_after(until_exchange - 5s, entries_through: 6)
   for step in each<List<Text>>([], [name_field], ["Change"]) {
     tab.click(step)
     type_on(tab, "2")

@@ -1,6 +1,8 @@
 import test_tabs { BrowserTab, css, open_tab, wait }
 import ../state/speaker { Speaker }
-import ./host { SilentSpeaker, come_back_after, figures, shown, start_with_entries, unheard_by }
+import ./host {
+  SilentSpeaker, come_back_after, figures, game_after, shown, unheard_by, until_exchange,
+}
 
 with test_tabs, Speaker = SilentSpeaker {}
 
@@ -9,7 +11,7 @@ fn question(tab: BrowserTab) -> Text { shown(tab, "dialog p").join(" ") }
 
 // Seat 3 has rebought, and it's five seconds before the exchange at 11:10 AM.
 fn ask_to_undo_rebuy() -> BrowserTab {
-  first = come_back_after(start_with_entries(through: "Through level 6"), 129m)
+  first = game_after(until_exchange - 1m, entries_through: 6)
   for button in ["Knock out Seat 3", "Rebuy Seat 3", "Hand over"] { first.click(button) }
   tab = come_back_after(first, 55s)
   tab.click("Undo Seat 3's rebuy")
@@ -87,7 +89,7 @@ test "whatever happens while it's asked, Undo it either undoes the entry or says
   (name, entry, button) =
     each(("Seat 3", "rebuy", "Rebuy Seat 3"), ("Seat 9", "arrival", "Add a player"))
   (meanwhile, is_heard, undo) = (each(Meanwhile.all), each(false, true), "Undo {name}'s {entry}")
-  tab = come_back_after(start_with_entries(through: "Through level 6"), 129m + 55s)
+  tab = game_after(until_exchange - 5s, entries_through: 6)
   for step in ["Knock out Seat 2", "Knock out Seat 3", button, "Hand over", undo] {
     tab.click(step)
   }
@@ -112,7 +114,7 @@ test "whatever happens while it's asked, Undo it either undoes the entry or says
 }
 
 test "so does the Undo it of a swap" {
-  tab = come_back_after(start_with_entries(), 130m)
+  tab = game_after(until_exchange, entries_through: 3)
   tab.type("How many green", "9")
   tab.press("enter")
   tab.click("Recount Seat 1")
