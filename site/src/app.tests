@@ -1,7 +1,7 @@
 import test_tabs { becomes_true, css, open_tab, wait }
 import ./state/speaker { Speaker }
 import ./views/host {
-  SilentSpeaker, come_back_after, eight_names, game_after, start_game, until_exchange,
+  SilentSpeaker, come_back_after, eight_names, game_after, hand_in, start_game, until_exchange,
 }
 
 with test_tabs, Speaker = SilentSpeaker {}
@@ -94,8 +94,7 @@ test "on a phone, each screen fits, and the clock is in sight as it starts" {
   tab = come_back_after(first, until_exchange)
   tab.resize(360, 740)
   expect not tab.overflows_horizontally(css("html"))
-  tab.type("How many green", "64")
-  tab.press("enter")
+  hand_in(tab, [64])
   expect not tab.overflows_horizontally(css("html"))
 }
 

@@ -2,6 +2,7 @@ import test_tabs { BrowserTab, css, open_blank_tab, open_tab, wait }
 import ../state/speaker { Speaker }
 import ./host {
   SilentSpeaker, clock_face, come_back_after, eight_names, game_after, shown, start_game,
+  unheard_by,
 }
 
 with test_tabs, Speaker = SilentSpeaker {}
@@ -69,10 +70,7 @@ test "a knockout in a break changes what it shows, and so what ending it starts"
 
 test "a tab that hasn't heard of a knockout still starts the blinds that it showed" {
   tab = reach_break()
-  elsewhere = open_tab("/", browser: "elsewhere")
-  elsewhere.store(:local, "tonight", tab.stored(:local, "tonight"))
-  elsewhere.click("Knock out Seat 1")
-  tab.store(:local, "tonight", elsewhere.stored(:local, "tonight"), is_heard: false)
+  unheard_by(tab, elsewhere => elsewhere.click("Knock out Seat 1"))
   expect clock_face(tab) == "Break | 10:00 | 150 / 300"
   tab.click("End the break")
   expect clock_face(tab).starts_with("Level 6 | 10:00 | 150 / 300 |") and tab.is_visible("3 of 4")
@@ -81,10 +79,11 @@ test "a tab that hasn't heard of a knockout still starts the blinds that it show
 test "a tab that still shows the last game's break can't start its blinds in the next game" {
   first = reach_break()
   first.click("Pause")
-  elsewhere = open_tab("/", browser: "elsewhere")
-  elsewhere.click("Rehearse it first")
-  for _ in 0..3 { elsewhere.click("Skip ahead") }
-  first.store(:local, "tonight", elsewhere.stored(:local, "tonight"), is_heard: false)
+  unheard_by(first, elsewhere => {
+    for button in ["End game", "End it", "Rehearse it first"] { elsewhere.click(button) }
+    for _ in 0..3 { elsewhere.click("Skip ahead") }
+  })
+
   expect clock_face(first) == "Break | 10:00 | 150 / 300"
   first.click("End the break")
   expect clock_face(first) == "Break | 10:00 | 100 / 200"
@@ -122,10 +121,12 @@ test "a question that was left open in one tab can't end the next game" {
 }
 
 test "a tab that hasn't heard of a game shows it, and doesn't start another over it" {
-  elsewhere = start_game(names: eight_names)
-  elsewhere.click("Knock out Bo")
-  tab = open_tab("/", browser: "asleep")
-  tab.store(:local, "tonight", elsewhere.stored(:local, "tonight"), is_heard: false)
+  tab = open_tab("/")
+  unheard_by(tab, elsewhere => {
+    elsewhere.type("Names, if you like", eight_names)
+    for button in ["Start the clock", "Knock out Bo"] { elsewhere.click(button) }
+  })
+
   tab.click(each("Start the clock", "Rehearse it first"))
   expect shown(tab, ".out .name") == ["Bo"]
 }

@@ -4,8 +4,8 @@ import ../rules/chips { Color }
 import ../rules/form { Form, Row }
 import ../state/speaker { Speaker }
 import ./host {
-  SilentSpeaker, clock_face, come_back_after, figures, game_after, offered, shown, start_game,
-  until_exchange,
+  SilentSpeaker, clock_face, come_back_after, figures, game_after, hand_in, offered, shown,
+  start_game, unheard_by, until_exchange,
 }
 
 with test_tabs, Speaker = SilentSpeaker {}
@@ -119,15 +119,10 @@ test "a late arrival takes the next seat, counts in the places and has a turn in
 
   tab = come_back_after(first, until_exchange - 25m)
   expect tab.is_visible("Retire the green 25s") and shown(tab, ".undo") == []
-  for _ in 0..7 { trade(tab, "green", "8") }
+  hand_in(tab, [8; 7])
   expect tab.is_visible("Seat 9 hands in") and not tab.is_visible("Finish the exchange")
-  trade(tab, "green", "8")
+  hand_in(tab, [8])
   expect tab.is_visible("Finish the exchange")
-}
-
-fn trade(tab: BrowserTab, color: Str, count: Str) {
-  tab.type("How many {color}", count)
-  tab.press("enter")
 }
 
 test "typing a name sets off no shortcut, and Enter shows the stack but doesn't hand it over" {
@@ -210,7 +205,7 @@ test "no entry is made during an exchange, and after it a stack is rounded up" {
   tab.click("Knock out Seat 1")
   expect tab.is_disabled("Rebuy Seat 1")
   tab.click("Bring back Seat 1")
-  for _ in 0..16 { trade(tab, "white", "4") }
+  hand_in(tab, [4; 16], color: "white")
   tab.click("Finish the exchange")
   tab.click("Add a player")
   expect offered(tab)
@@ -257,11 +252,11 @@ test "an entry can be made in a paused rehearsal, and leaves its clock alone" {
 test "two tabs that show the same rebuy give it once, even if one hasn't heard of the other" {
   tab = start_game(entries_through: 3)
   tab.click("Knock out Seat 3")
-  elsewhere = open_tab("/", browser: "elsewhere")
-  elsewhere.store(:local, "tonight", tab.stored(:local, "tonight"))
-  for either in [tab, elsewhere] { either.click("Rebuy Seat 3") }
-  elsewhere.click("Hand over")
-  tab.store(:local, "tonight", elsewhere.stored(:local, "tonight"), is_heard: false)
+  tab.click("Rebuy Seat 3")
+  unheard_by(tab, elsewhere => {
+    for button in ["Rebuy Seat 3", "Hand over"] { elsewhere.click(button) }
+  })
+
   tab.click("Hand over")
   expect offered(tab) == "Give 5,000 to Seat 3 | 5 yellow | That player isn't out any more"
   expect figures(tab) == ["8 of 8", "5,625"]

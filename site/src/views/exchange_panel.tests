@@ -1,17 +1,11 @@
 import test_tabs { BrowserTab, css, open_tab }
 import ../state/speaker { Speaker }
 import ./host {
-  SilentSpeaker, clock_face, come_back_after, eight_names, game_after, shown, until_exchange,
+  SilentSpeaker, clock_face, come_back_after, eight_names, game_after, hand_in, shown,
+  until_exchange,
 }
 
 with test_tabs, Speaker = SilentSpeaker {}
-
-fn trade(tab: BrowserTab, counts: [Int]) {
-  for count in counts {
-    tab.type("How many green", "{count}")
-    tab.press("enter")
-  }
-}
 
 test "a swap and its rounding are shown before it's made, and are then kept in the ledger" {
   tab = game_after(until_exchange, names: eight_names)
@@ -34,7 +28,7 @@ test "a swap and its rounding are shown before it's made, and are then kept in t
 
 test "a finished exchange retires the color, and adds its rounding to the stacks" {
   tab = game_after(until_exchange)
-  trade(tab, [9, 1, 13, 0, 17, 8, 10, 6])
+  hand_in(tab, [9, 1, 13, 0, 17, 8, 10, 6])
   expect tab.is_visible("Everyone has traded, and every small chip is back in the case.")
   expect shown(tab, ".totals")
     == ["The case has 66 black left. Rounding has added 400 to the table."]
@@ -46,7 +40,7 @@ test "a finished exchange retires the color, and adds its rounding to the stacks
 test "Enter does nothing until there's a count, so pressing it twice skips nobody" {
   set_time_limit(2m)
   tab = game_after(until_exchange, names: eight_names)
-  trade(tab, [9])
+  hand_in(tab, [9])
   tab.type("How many green", each("", "-1", "2.5", "lots"))
   tab.press("enter")
   expect tab.is_visible("Bo hands in") and tab.is_disabled("Next player")
@@ -54,14 +48,14 @@ test "Enter does nothing until there's a count, so pressing it twice skips nobod
 
 test "a count that's more than the table has is refused, and an earlier slip can be recounted" {
   tab = game_after(until_exchange, names: eight_names)
-  trade(tab, [60, 5])
+  hand_in(tab, [60, 5])
   expect tab.has_text(css(".miscount"), "left on the table: 4 green.")
     and tab.is_visible("Bo hands in")
   tab.click("Recount Ada")
   expect tab.is_visible("Ada got 15 black. Put things back as they were, and count again.")
   tab.click("Undo it")
   expect tab.is_visible("Ada hands in")
-  trade(tab, [6, 5])
+  hand_in(tab, [6, 5])
   expect shown(tab, ".totals")
     == ["The case has 82 black left. Rounding has added 125 to the table."]
 }
@@ -71,10 +65,10 @@ test "players can go out of turn, those who are out have none, and missing chips
   tab.type("How many green", "7")
   tab.click("Cy")
   expect tab.is_visible("Cy hands in") and tab.value("How many green") == ""
-  trade(tab, [30])
+  hand_in(tab, [30])
   for name in ["Ada", "Di", "Ed", "Flo", "Gus"] { tab.click("Knock out {name}") }
   expect shown(tab, ".queue button") == ["Bo", "Hal"]
-  trade(tab, [30, 1])
+  hand_in(tab, [30, 1])
   expect tab.has_text(css(".missing"), "Still missing: 3 green.")
   tab.click("Bring back Di")
   expect tab.is_visible("Di hands in") and not tab.is_visible("Finish the exchange")
@@ -82,10 +76,10 @@ test "players can go out of turn, those who are out have none, and missing chips
 
 test "the next level waits for a slow exchange, and then runs in full" {
   first = game_after(until_exchange)
-  trade(first, [8])
+  hand_in(first, [8])
   tab = come_back_after(first, 15m)
   expect clock_face(tab) == "Break | 0:00" and not tab.is_visible("Keep them for now")
-  trade(tab, [8; 7])
+  hand_in(tab, [8; 7])
   tab.click("Finish the exchange")
   expect clock_face(tab).starts_with("Level 7 | 20:00 | 300 / 600")
 }
@@ -96,7 +90,7 @@ test "chips that were kept are retired at the next break, along with the next co
   expect shown(first, ".in-play .sr-only").has("green 25")
   tab = come_back_after(first, 70m)
   expect tab.is_visible("Retire the green 25s and black 100s")
-  trade(tab, [3])
+  hand_in(tab, [3])
   tab.type("How many black", "11")
   expect shown(tab, "h3, .sum") == ["Ada hands in", "1,175 becomes 1,500, rounded up by 325"]
 }
@@ -105,15 +99,15 @@ test "two tabs share one exchange, and a late undo in one can't reopen it" {
   first = game_after(until_exchange, names: eight_names)
   second = open_tab("/")
   second.type("How many green", "40")
-  trade(first, [9])
+  hand_in(first, [9])
   second.press("enter")
   expect second.is_visible("Bo hands in") and second.value("How many green") == ""
-  trade(second, [1])
+  hand_in(second, [1])
   expect shown(first, ".totals")
     == ["The case has 82 black left. Rounding has added 150 to the table."]
 
   second.click("Recount Ada")
-  trade(first, [13, 0, 17, 8, 10, 6])
+  hand_in(first, [13, 0, 17, 8, 10, 6])
   first.click("Finish the exchange")
   second.click("Undo it")
   for tab in [first, second] {
@@ -123,11 +117,11 @@ test "two tabs share one exchange, and a late undo in one can't reopen it" {
 
 test "a question that was left open in one tab can't undo a later swap" {
   first = game_after(until_exchange, names: eight_names)
-  trade(first, [9])
+  hand_in(first, [9])
   second = open_tab("/")
   for tab in [first, second] { tab.click("Recount Ada") }
   first.click("Undo it")
-  trade(first, [20])
+  hand_in(first, [20])
   second.click("Undo it")
   expect shown(first, ".totals")
     == ["The case has 81 black left. Rounding has added 0 to the table."]
@@ -196,7 +190,7 @@ test "an exchange that an earlier version saved goes on, in a game without entri
   first.store(:local, "tonight", game_in_exchange.utf8())
   tab = come_back_after(first, until_exchange + 3m)
   expect clock_face(tab) == "Break | 7:00" and tab.is_visible("Recount Ada")
-  trade(tab, [10, 9, 9, 9, 9, 9])
+  hand_in(tab, [10, 9, 9, 9, 9, 9])
   tab.click("Finish the exchange")
   expect tab.is_visible("7 of 8") and shown(tab, ".entries") == []
 }

@@ -57,6 +57,20 @@ pub fn unheard_by(tab: BrowserTab, steps: fn(BrowserTab)) {
   tab.store(:local, "tonight", elsewhere.stored(:local, "tonight"), is_heard: false)
 }
 
+// The players whose turn it is in an exchange hand in these counts, one after another.
+pub fn hand_in(tab: BrowserTab, counts: [Int], color: Str = "green") {
+  for count in counts {
+    tab.type("How many {color}", "{count}")
+    tab.press("enter")
+  }
+}
+
+// Everyone who's still to trade hands in the 8 greens that they were dealt.
+pub fn finish_exchange(tab: BrowserTab) {
+  while tab.is_visible("How many green") { hand_in(tab, [8]) }
+  tab.click("Finish the exchange")
+}
+
 // Browsers differ in the kind of space that they put before AM.
 pub fn shown(tab: BrowserTab, selector: Str) -> List<Text> {
   tab.texts(css(selector)).map(text => text.replace("\u{202f}", " "))

@@ -1,20 +1,13 @@
 // An exchange takes up the break after the last level for entries.
-import test_tabs { BrowserTab, open_tab, wait }
+import test_tabs { open_tab, wait }
 import ../state/speaker { Speaker }
-import ./host { SilentSpeaker, clock_face, come_back_after, game_after, offered, until_exchange }
+import ./host {
+  SilentSpeaker, clock_face, come_back_after, finish_exchange, game_after, offered, until_exchange,
+}
 
 with test_tabs, Speaker = SilentSpeaker {}
 
 const notice = "Paused for last entries"
-
-fn finish_exchange(tab: BrowserTab) {
-  while tab.is_visible("How many green") {
-    tab.type("How many green", "8")
-    tab.press("enter")
-  }
-
-  tab.click("Finish the exchange")
-}
 
 test "an exchange that outlasts the last break for entries pauses it, so there's time to rebuy" {
   set_time_limit(2m)

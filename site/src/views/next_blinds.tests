@@ -1,8 +1,8 @@
 import test_tabs { BrowserTab, css, open_blank_tab, open_tab, wait }
 import ../state/speaker { Speaker }
 import ./host {
-  SilentSpeaker, clock_face, come_back_after, game_after, schedule, shown, unheard_by,
-  until_exchange,
+  SilentSpeaker, clock_face, come_back_after, finish_exchange, game_after, schedule, shown,
+  unheard_by, until_exchange,
 }
 
 with test_tabs, Speaker = SilentSpeaker {}
@@ -286,17 +286,7 @@ test "set blinds can be changed in an exchange, and begin when it ends, however 
   set_blind(first, "500")
 
   tab = come_back_after(first, 30m)
-  if each(false, true) {
-    tab.click("Keep them for now")
-  } else {
-    for _ in 0..8 {
-      tab.type("How many green", "8")
-      tab.press("enter")
-    }
-
-    tab.click("Finish the exchange")
-  }
-
+  if each(false, true) { tab.click("Keep them for now") } else { finish_exchange(tab) }
   expect clock_face(tab).starts_with("Level 7 | 20:00 | 500 / 1,000 |")
 }
 
@@ -315,12 +305,7 @@ test "an exchange offers Change though nothing was set, even once it has outlast
 
   tab = come_back_after(first, 11m)
   set_blind(tab, "500")
-  for _ in 0..8 {
-    tab.type("How many green", "8")
-    tab.press("enter")
-  }
-
-  tab.click("Finish the exchange")
+  finish_exchange(tab)
   expect clock_face(tab).starts_with("Level 7 | 20:00 | 500 / 1,000 |")
 }
 

@@ -1,8 +1,8 @@
 import test_tabs { BrowserTab, open_tab, wait }
 import ../state/speaker { Speaker }
 import ./host {
-  SilentSpeaker, clock_face, come_back_after, eight_names, figures, game_after, offered, shown,
-  start_game, until_exchange,
+  SilentSpeaker, clock_face, come_back_after, eight_names, figures, game_after, hand_in, offered,
+  shown, start_game, until_exchange,
 }
 
 with test_tabs, Speaker = SilentSpeaker {}
@@ -90,8 +90,7 @@ test "a win that's undone brings back its break, and the next level comes in ful
 
 test "a win that's undone brings back its exchange, with the swaps that were made" {
   first = game_after(until_exchange + 2m, names: eight_names)
-  first.type("How many green", "9")
-  first.press("enter")
+  hand_in(first, [9])
   knock_out(first, all_but_hal)
   tab = come_back_after(first, 30m)
   tab.click("Undo the last knockout")

@@ -1,7 +1,7 @@
 import test_tabs { BrowserTab, css, open_tab, wait }
 import ../state/speaker { Speaker }
 import ./host {
-  SilentSpeaker, come_back_after, figures, game_after, shown, unheard_by, until_exchange,
+  SilentSpeaker, come_back_after, figures, game_after, hand_in, shown, unheard_by, until_exchange,
 }
 
 with test_tabs, Speaker = SilentSpeaker {}
@@ -115,25 +115,20 @@ test "whatever happens while it's asked, Undo it either undoes the entry or says
 
 test "so does the Undo it of a swap" {
   tab = game_after(until_exchange, entries_through: 3)
-  tab.type("How many green", "9")
-  tab.press("enter")
+  hand_in(tab, [9])
   tab.click("Recount Seat 1")
-  (buttons, counts, is_too_late): (List<Text>, List<Text>, Bool) = each(
+  (buttons, counts, is_too_late): (List<Text>, List<Int>, Bool) = each(
     ([], [], false),
-    ([], ["8"], false),
+    ([], [8], false),
     (["Recount Seat 1", "Undo it"], [], true),
-    (["Recount Seat 1", "Undo it"], ["5"], true),
-    ([], ["8", "8", "8", "8", "8", "8", "7"], true),
+    (["Recount Seat 1", "Undo it"], [5], true),
+    ([], [8, 8, 8, 8, 8, 8, 7], true),
     (["End game", "End it"], [], true),
   )
 
   unheard_by(tab, elsewhere => {
     for button in buttons { elsewhere.click(button) }
-    for count in counts {
-      elsewhere.type("How many green", count)
-      elsewhere.press("enter")
-    }
-
+    hand_in(elsewhere, counts)
     if elsewhere.is_visible("Finish the exchange") { elsewhere.click("Finish the exchange") }
   })
 
