@@ -1,22 +1,14 @@
 // Makes entries in games that are under way.
 import ./bank { Bank, Stock }
 import ./chips { Pile, Piles }
-import ./deal
 import ./entries { Entrant, Refusal, Terms }
 import ./game { Game }
-import ./samples { case_of, evening_of, minute, tournament_case }
-
-// There are breaks at 60, 130 and 200 minutes, and with eight players the second has an exchange.
-fn new_game(players: Int = 8, through: Int = 3, case: Piles = tournament_case()) -> Game {
-  bank = deal.deal(case, players, 4h) else panic("the case is large enough")
-  names = List.filled_by(players, seat => "P{seat}")
-  Game(bank, names, evening_of(240), entry_terms: Terms(through, case, bank))
-}
+import ./samples { case_of, evening_of, minute, new_game }
 
 fn enter(edit game: Game, entrant: Entrant, at: Int) { game.enter(game.offer(entrant), minute(at)) }
 
 test "a rebuy cancels a place, is counted, and can be made again and again" {
-  var game = new_game()
+  var game = new_game(entries_through: 3)
   for seat in [2, 5] { game.knock_out(seat, minute(1)) }
   for _ in 0..3 {
     game.knock_out(2, minute(2))
@@ -30,7 +22,7 @@ test "a rebuy cancels a place, is counted, and can be made again and again" {
 }
 
 test "a late arrival needs a free seat and a name of their own" {
-  var game = new_game(players: 29)
+  var game = new_game(players: 29, entries_through: 3)
   game.knock_out(0, minute(1))
   expect game.offer(:late_arrival(each("P0", "p1"))) fails Refusal.name_taken
   enter(edit game, :late_arrival("Ada"), 2)
@@ -41,7 +33,7 @@ test "a late arrival needs a free seat and a name of their own" {
 
 test "entries close as the next level begins, whether or not a break comes first" {
   (through, closing) = each((1, 20), (3, 70))
-  var game = new_game(through: through)
+  var game = new_game(entries_through: through)
   game.advance(minute(closing) - 1s)
   shown = game.offer(:late_arrival("Ada"))
   game.advance(minute(closing))
@@ -49,7 +41,7 @@ test "entries close as the next level begins, whether or not a break comes first
 }
 
 test "an exchange holds up entries until it's put off" {
-  var game = new_game(through: 6)
+  var game = new_game(entries_through: 6)
   game.advance(minute(130))
   expect game.offer(:late_arrival("Ada")) fails Refusal.exchanging
   game.skip_exchange(minute(131))
@@ -57,7 +49,7 @@ test "an exchange holds up entries until it's put off" {
 }
 
 test "an offer is good once, even if the player has gone out again" {
-  var game = new_game()
+  var game = new_game(entries_through: 3)
   game.knock_out(0, minute(1))
   shown = game.offer(:rebuy(0))
   game.enter(shown, minute(1))
@@ -67,7 +59,8 @@ test "an offer is good once, even if the player has gone out again" {
 }
 
 test "an offer outlasts another entry only if the chips are the same" {
-  var plenty = new_game(), scarce = new_game(case: case_of([(1, 100), (5, 50), (25, 50)]))
+  var plenty = new_game(entries_through: 3)
+  var scarce = new_game(case: case_of([(1, 100), (5, 50), (25, 50)]), entries_through: 3)
   (kept, lost) = (plenty.offer(:late_arrival("Ada")), scarce.offer(:late_arrival("Ada")))
   enter(edit plenty, :late_arrival("Bo"), 1)
   enter(edit scarce, :late_arrival("Bo"), 1)
@@ -76,7 +69,7 @@ test "an offer outlasts another entry only if the chips are the same" {
 }
 
 test "once someone has won, only the runner-up can come in, and no time is lost" {
-  var game = new_game(players: 3)
+  var game = new_game(players: 3, entries_through: 3)
   for seat in [0, 1] { game.knock_out(seat, minute(5)) }
   expect game.offer(each(Entrant.rebuy(0), :late_arrival("Ada"))) fails Refusal.game_over
   enter(edit game, :rebuy(1), 35)
@@ -126,7 +119,7 @@ fn undo(edit game: Game, at: Int) {
 }
 
 test "undoing entries, latest first, leaves no trace of them" {
-  var game = new_game()
+  var game = new_game(entries_through: 3)
   for seat in [2, 5, 1] { game.knock_out(seat, minute(1)) }
   before = copy game
   for entrant in [Entrant.rebuy(5), :late_arrival("Ada"), :rebuy(2)] {
@@ -141,7 +134,7 @@ test "undoing entries, latest first, leaves no trace of them" {
 }
 
 test "a knockout or a Bring back ends the undoing, but not one that does nothing" {
-  var game = new_game()
+  var game = new_game(entries_through: 3)
   game.knock_out(0, minute(1))
   enter(edit game, :late_arrival("Ada"), 2)
   game.knock_out(0, minute(3))
@@ -152,7 +145,7 @@ test "a knockout or a Bring back ends the undoing, but not one that does nothing
 }
 
 test "an exchange ends the undoing as it begins, even if it's put off" {
-  var game = new_game()
+  var game = new_game(entries_through: 3)
   enter(edit game, :late_arrival("Ada"), 2)
   game.advance(minute(129))
   expect game.undoable.size == 1
@@ -162,7 +155,7 @@ test "an exchange ends the undoing as it begins, even if it's put off" {
 }
 
 test "undoing the runner-up's rebuy brings back the win, and stops the clock with the time it had" {
-  var game = new_game(players: 2)
+  var game = new_game(players: 2, entries_through: 3)
   game.knock_out(0, minute(5))
   won = copy game.roster
   enter(edit game, :rebuy(0), 35)

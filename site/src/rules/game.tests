@@ -1,17 +1,4 @@
-import ./deal
-import ./samples { evening_of, minute, tournament_case }
-
-// With eight players and four hours, there are breaks at 60, 130 and 200 minutes, and the second
-// of them retires the 25s.
-fn new_game(players: Int = 8, minutes: Int = 240) -> Game {
-  bank = deal.deal(tournament_case(), players, 1m * minutes) else panic("the case is large enough")
-  level_minutes = timetable.suggested_level_minutes(1m * minutes)
-  Game(
-    bank,
-    List.filled_by(players, seat => "P{seat}"),
-    evening_of(minutes, level_minutes: level_minutes),
-  )
-}
+import ./samples { evening_of, minute, new_game }
 
 fn game_at(minutes: Int) -> Game {
   var game = new_game()
@@ -97,27 +84,6 @@ test "a game that nobody ends runs out of levels" {
   expect game.levels.size < 30 and not game.is_behind(minute(999_999))
 }
 
-// Plays a toy tournament, in which someone goes out whenever the average stack is under `patience`
-// big blinds. Returns the minute at which it ends.
-fn toy_finish(players: Int, minutes: Int, patience: Int) -> Int {
-  var game = new_game(players: players, minutes: minutes), now = 0
-  while not game.is_over() {
-    now += 5
-    game.advance(minute(now))
-    game.skip_exchange(minute(now))
-    average = game.bank.worth() / game.roster.players_left()
-    if game.phase is :playing and average <= patience * 2 * game.small_blind() {
-      game.knock_out(game.roster.seats_left()[0], minute(now))
-    }
-  }
-
-  now
-}
-
-test "cautious and reckless toy tables both finish within a level of the chosen time" {
-  expect 220 <= toy_finish(each(4, 8, 16), 240, each(6, 10, 15)) <= 260
-}
-
 fn refusal_of(game: Game, small_blind: Int) -> BlindRefusal? {
   game.blind_refusal(small_blind, game.levels, game.timer.ends_at - 1s)
 }
@@ -195,9 +161,7 @@ test "the largest blinds are played until someone wins, and no more can be set" 
 }
 
 test "a set level is played, even if an undone entry leaves the big blind as all the chips" {
-  dealt = new_game()
-  terms = Terms(12, tournament_case(), dealt.bank)
-  var game = Game(dealt.bank, dealt.roster.names, dealt.evening, entry_terms: terms)
+  var game = new_game(entries_through: 12)
   game.set_next_blind(20_000, copy game.levels, minute(0), confirmed: 20_000)
   game.advance(minute(20))
   game.enter(game.offer(:late_arrival("Zed")), minute(20))

@@ -5,17 +5,23 @@ import ./game { Game }
 import ./presets { Preset }
 import ./samples { minute }
 
-// Each table of ten loses a player a minute while the average stack is this short, in big blinds.
+// Players go out while the average stack is this short, in big blinds.
 table Temper | patience: Int {
   cautious   | 6
   steady     | 10
   reckless   | 15
 }
 
+// Each table of this many seats then loses a player every so many minutes.
+table Speed | seats: Int | minutes: Int {
+  usual     | 10         | 1
+  slow      | 30         | 5
+}
+
 // A host who dawdles takes twice the length of the break over each exchange.
 type Host = skips | trades | dawdles
 
-type Night { game: Game, temper: Temper, host: Host, now: Int = 0 }
+type Night { game: Game, temper: Temper, host: Host, speed: Speed = :usual, now: Int = 0 }
 
 fn Night.new(
   preset: Preset,
@@ -37,7 +43,7 @@ fn Night.new(
 
 fn Night.play_until(edit self, end: Int) {
   while @now < end and not @game.is_over() {
-    @now += 1
+    @now += @speed.minutes
     @game.advance(minute(@now))
     if @game.phase is :exchanging(_) { @lead_exchange() }
     if @game.phase is :playing { @play_hands() }
@@ -45,7 +51,7 @@ fn Night.play_until(edit self, end: Int) {
 }
 
 fn Night.play_hands(edit self) {
-  tables = @game.roster.players_left().ceil_div(10)
+  tables = @game.roster.players_left().ceil_div(@speed.seats)
   for _ in 0..tables {
     average = @game.bank.worth() / @game.roster.players_left()
     if average <= @temper.patience * 2 * @game.small_blind() {
@@ -116,6 +122,12 @@ test "a game of two or three ends at most two levels late, but can end far too e
 test "two steady players who ask for three hours aren't sent home over a level early" {
   var night = Night(:tournament, 2, 180, :steady, :trades)
   expect night.lateness().abs() <= 15m
+}
+
+test "a four-hour game ends within a level of its finish, even if players go out slowly" {
+  var night = Night(:tournament, each(4, 8, 16), 240, each(Temper.all), :skips)
+  night.speed = :slow
+  expect night.lateness().abs() <= 20m
 }
 
 type FullTable = Int where 8 <= it <= 24

@@ -1,6 +1,9 @@
 // Values that several test files share.
 import ./bank { Bank, Stock }
 import ./chips { Color, Pile, Piles }
+import ./deal
+import ./entries { LastLevel, Terms }
+import ./game { Game }
 import ./timetable { Evening, Minutes }
 
 // Three players, who each began with 8 greens, 8 blacks and 4 purples.
@@ -28,4 +31,21 @@ pub fn minute(count: Int) -> Moment { Moment.epoch() + 1m * count }
 
 pub fn evening_of(minutes: Int, level_minutes: Minutes = 20) -> Evening {
   Evening { start: minute(0), finish: minute(minutes), level_minutes, break_minutes: 10 }
+}
+
+// With eight players and four hours, there are breaks at 60, 130 and 200 minutes, and the second
+// of them retires the 25s.
+pub fn new_game(
+  players: Int = 8,
+  minutes: Int = 240,
+  case: Piles = tournament_case(),
+  entries_through: LastLevel? = none,
+) -> Game {
+  bank = deal.deal(case, players, 1m * minutes) else panic("the case is large enough")
+  Game(
+    bank,
+    List.filled_by(players, seat => "P{seat}"),
+    evening_of(minutes, level_minutes: timetable.suggested_level_minutes(1m * minutes)),
+    entry_terms: entries_through.map(level => Terms(level, case, bank)),
+  )
 }
