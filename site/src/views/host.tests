@@ -57,6 +57,10 @@ pub fn unheard_by(tab: BrowserTab, steps: fn(BrowserTab)) {
   tab.store(:local, "tonight", elsewhere.stored(:local, "tonight"), is_heard: false)
 }
 
+pub fn knock_out(tab: BrowserTab, names: [Str]) {
+  for name in names { tab.click("Knock out {name}") }
+}
+
 // The players whose turn it is in an exchange hand in these counts, one after another.
 pub fn hand_in(tab: BrowserTab, counts: [Int], color: Str = "green") {
   for count in counts {
