@@ -37,7 +37,7 @@ test "a chip isn't dealt if all the smaller ones on the table couldn't buy it" {
   expect deal(case, 8, 4h)?.smallest_chip() == 50
 }
 
-test "one color will do, if there's enough of it" {
+test "a case of one color is dealt, if there's enough of it" {
   expect stack_for(case_of([(1, 200)]), 4, 2h) == [(1, 50)]
   expect stack_for(case_of([(1, 79)]), 4, 2h) is none
   expect stack_for(case_of([]), 4, 2h) is none

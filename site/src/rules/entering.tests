@@ -83,7 +83,7 @@ fn small_game(stocks: [Stock], spare: Piles = []) -> Game {
   Game(bank, ["Ada", "Bo"], evening_of(30, level_minutes: 5), entry_terms: terms)
 }
 
-test "the warning counts a late arrival's seat, which an exchange would have to round up for" {
+test "the warning that no exchange is left counts a late arrival's seat, and its rounding" {
   // Buying 20 whites can take 5 reds from two players, or 6 from three. A stack takes 4.
   var game = small_game([
     Stock { color: :white, value: 1, owned: 20, on_table: 20 },
@@ -95,7 +95,7 @@ test "the warning counts a late arrival's seat, which an exchange would have to 
   expect not game.offer(:rebuy(0)).ends_exchanges
 }
 
-test "there's no warning if no exchange was possible anyway" {
+test "an entry gets no warning of a lost exchange if none was possible anyway" {
   reds = Pile { color: :red, value: 5, count: 4 }
   var game = small_game([Stock { color: :white, value: 1, owned: 40, on_table: 40 }], spare: [reds])
   expect not game.offer(:late_arrival("Cy")).ends_exchanges
@@ -133,7 +133,7 @@ test "undoing entries, latest first, leaves no trace of them" {
   expect game == before
 }
 
-test "a knockout or a Bring back ends the undoing, but not one that does nothing" {
+test "no entry can be undone after a knockout or a Bring back, unless that did nothing" {
   var game = new_game(entries_through: 3)
   game.knock_out(0, minute(1))
   enter(edit game, :late_arrival("Ada"), 2)
@@ -144,7 +144,7 @@ test "a knockout or a Bring back ends the undoing, but not one that does nothing
   expect game.undoable.is_empty()
 }
 
-test "an exchange ends the undoing as it begins, even if it's put off" {
+test "no entry can be undone once an exchange has begun, even if it's put off" {
   var game = new_game(entries_through: 3)
   enter(edit game, :late_arrival("Ada"), 2)
   game.advance(minute(129))

@@ -16,7 +16,7 @@ test "the largest chips are passed over if the rest couldn't be paid, or would t
   expect found([(1, 99), (10, 9), (25, 1)], 40) == [(10, 4)]
 }
 
-test "a tie goes to the larger color" {
+test "of two stacks with as many chips, an entry gets the one with more of the larger color" {
   expect found([(1, 9), (2, 9), (3, 9)], 8) == [(1, 2), (3, 2)]
 }
 

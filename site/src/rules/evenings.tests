@@ -359,7 +359,7 @@ test "entries and exchanges share a small case all evening, and there's always e
   }
 }
 
-// Nor do they often set a blind just before an exchange, or in one.
+// Random steps seldom set a blind just before an exchange, or in one.
 test "blinds that are set at every stage are the ones that are played, whatever becomes of the chips" {
   var room = open_room(case_for(each(Values.all), 200), 8, 240, 12)
   (rise, way_out) = (each(2, 3, 5, 6, 22), each(Step.trade_all(255), :skip_exchange))
@@ -373,7 +373,7 @@ test "blinds that are set at every stage are the ones that are played, whatever 
   }
 }
 
-// Nor is their exchange often in the last break for entries. The first one here follows level 6.
+// Random steps seldom put an exchange in the last break for entries. This one follows level 6.
 test "a break that's paused for last entries lasts through anything but resuming or ending it" (
   steps: List<Step>,
 ) {

@@ -143,7 +143,7 @@ test "a break can't be ended at other blinds than those that are set" {
   expect game.phase is :playing and game.small_blind() == 125 and game.host_blind is none
 }
 
-test "what was meant for a level that has begun does nothing to the next" {
+test "setting or clearing the blinds of a level that has begun does nothing to the next" {
   (earlier, before) = (game_at(19), with_blind_set(20, 125))
   var game = copy before
   expect not game.set_next_blind(200, earlier.levels, minute(20))

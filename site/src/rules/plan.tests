@@ -125,7 +125,7 @@ fn clocks_own_plan(standing: Standing) -> List<PlannedLevel> {
   levels
 }
 
-test "with nothing set, the plan is as it always was" (
+test "with no blinds set, the plan is the clock's own" (
   players: PlayerCount,
   out: u8,
   length: u8,

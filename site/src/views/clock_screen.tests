@@ -109,7 +109,7 @@ test "ending a game takes a second answer" {
   expect tab.value("Names, if you like").starts_with("Ada") and tab.title() == "Last Hand"
 }
 
-test "a question that was left open in one tab can't end the next game" {
+test "an End game that was left unanswered in one tab can't end the next game" {
   first = start_game()
   second = open_tab("/")
   for tab in [first, second] { tab.click("End game") }

@@ -165,7 +165,7 @@ test "a stack that's still on show when the next level begins can't be handed ov
   expect figures(tab) == ["7 of 8", "5,714"]
 }
 
-test "ending the break closes entries too" {
+test "ending the break after the last level for entries closes them" {
   tab = game_after(65m, entries_through: 3)
   expect tab.is_visible("Entries open through level 3")
   tab.click("End the break")

@@ -115,7 +115,7 @@ test "two tabs share one exchange, and a late undo in one can't reopen it" {
   }
 }
 
-test "a question that was left open in one tab can't undo a later swap" {
+test "a Recount that was left unanswered in one tab can't undo a later swap" {
   first = game_after(until_exchange, names: eight_names)
   hand_in(first, [9])
   second = open_tab("/")

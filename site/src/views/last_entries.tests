@@ -28,7 +28,7 @@ test "an exchange that outlasts the last break for entries pauses it, so there's
   expect not tab.is_visible(notice)
 }
 
-test "the break is paused with the time that it has, if that's less than two minutes" {
+test "an exchange that leaves under two minutes for entries pauses the break with that time" {
   set_time_limit(2m)
   (time, face, is_paused) = each(
     (5m, "Break | 5:00 |", false),
@@ -45,7 +45,7 @@ test "the break is paused with the time that it has, if that's less than two min
   expect clock_face(at_11_20).starts_with(if is_paused { face } else { "Level 7 | 20:00 |" })
 }
 
-test "any other break ends with its slow exchange" {
+test "a break that isn't the last for entries ends with its slow exchange" {
   set_time_limit(2m)
   tab = game_after(until_exchange + 11m, entries_through: each(some(3), some(7), none))
   tab.click("Knock out Seat 3")
@@ -53,7 +53,7 @@ test "any other break ends with its slow exchange" {
   expect clock_face(tab).starts_with("Level 7 | 20:00 |") and tab.is_visible("Pause")
 }
 
-test "the notice is for a break that was paused already too, but not for a later pause" {
+test "Paused for last entries shows if the break was paused already, but not at a later pause" {
   tab = game_after(until_exchange + 9m, entries_through: 6)
   tab.click("Knock out Seat 3")
   tab.click("Pause")

@@ -164,7 +164,7 @@ test "blinds that were set, but haven't begun, are no step toward a jump" {
   expect announced(tab) == "Next: 225 / 450, set by you"
 }
 
-test "editing the amount withdraws the question, even if it's then put back" {
+test "editing the amount withdraws the question about a jump, even if it's then put back" {
   tab = game_after(5m)
   set_blind(tab, "50000")
   expect advice(tab) == jump("25 / 50", "50,000 / 100,000")
@@ -186,7 +186,7 @@ test "a jump can't be confirmed once its level has begun" {
   expect clock_face(tab) == "Level 2 | 19:59 | 50 / 100 | Next: 75 / 150"
 }
 
-test "nor in a tab that hasn't heard that it has" {
+test "a jump can't be confirmed in a tab that hasn't heard that its level has begun" {
   tab = game_after(65m)
   set_blind(tab, "50000")
   unheard_by(tab, elsewhere => elsewhere.click("End the break"))
@@ -195,7 +195,7 @@ test "nor in a tab that hasn't heard that it has" {
   expect announced(tab) == "Next: 150 / 300"
 }
 
-test "a question gives way to a refusal if an exchange begins that couldn't pay it" {
+test "the question about a jump gives way to a refusal if an exchange begins that couldn't pay it" {
   tab = game_after(until_exchange - 5s)
   set_blind(tab, "2050")
   expect tab.is_visible("Set anyway")
@@ -309,7 +309,7 @@ test "an exchange offers Change though nothing was set, even once it has outlast
   expect clock_face(tab).starts_with("Level 7 | 20:00 | 500 / 1,000 |")
 }
 
-test "a form that's open when its level begins sets nothing, and says why" {
+test "a blinds form that's open when its level begins sets nothing, and says why" {
   tab = game_after(19m + 55s)
   tab.click("Change")
   type_blind(tab, "200")
@@ -321,7 +321,7 @@ test "a form that's open when its level begins sets nothing, and says why" {
   expect tab.value("Small blind for level 3") == "" and advice(tab) == ""
 }
 
-test "a form that's open when a break begins still sets the level after it" {
+test "a blinds form that's open when a break begins still sets the level after it" {
   tab = game_after(59m + 55s)
   tab.click("Change")
   type_blind(tab, "125")
@@ -361,7 +361,7 @@ test "set blinds come back with an undone win" {
   expect announced(later) == "Next: 100 / 200, set by you"
 }
 
-test "letters that are typed in the field aren't taken as shortcuts" {
+test "letters that are typed in the blinds form aren't taken as shortcuts" {
   tab = game_after(5m)
   tab.click("Change")
   tab.press("p")

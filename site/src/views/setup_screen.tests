@@ -114,7 +114,7 @@ fn entered(tab: BrowserTab) -> List<Text> {
     .map(color => "{tab.value("Count of {color.name}")} of {tab.value("Value of {color.name}")}")
 }
 
-test "whatever came between, an Undo loses nothing that another can't bring back" {
+test "whatever came between, an Undo in the case loses nothing that another can't bring back" {
   set_time_limit(3m)
   tab = open_tab("/")
   tab.type("Count of green", "143")
@@ -204,7 +204,7 @@ test "the host is warned of a finish that's out of reach, and can still start" {
   expect tab.is_visible("3,000") and last_blinds(tab) == "200 / 400"
 }
 
-test "a table of exactly 40 of the last big blinds gets no warning" {
+test "a table of exactly 40 of the last big blinds gets no warning of running late" {
   tab = open_tab("/")
   tab.click("300 set")
   tab.type("Players", "4")
@@ -224,7 +224,7 @@ fn last_figure(text: Str?) -> Int {
   whole_number(text?.cut_last(' ').1 else "") else panic("the text ends with a figure")
 }
 
-test "for any form, the warning shows just when the stacks exceed 40 of the last big blinds" (
+test "any form is said to run late just when the stacks exceed 40 of the last big blinds" (
   preset: Preset,
   players: TableSize,
   length: HalfHours,

@@ -57,7 +57,7 @@ test "a name that's being typed as entries close stays in its field, until that'
   expect not tab.is_visible(name_field) and not tab.is_visible("Add a player")
 }
 
-test "a closed field outlasts a look at another window, and the click that leaves it still counts" {
+test "once entries close, the name's field outlasts a look elsewhere, and a click away still counts" {
   set_time_limit(2m)
   tab = game_after(20m - 5s, entries_through: 1)
   for step in ["Add a player", "Hand over", name_field] { tab.click(step) }

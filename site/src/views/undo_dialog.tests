@@ -19,7 +19,7 @@ fn ask_to_undo_rebuy() -> BrowserTab {
   tab
 }
 
-test "a question that's open as an exchange begins says that it's too late to undo" {
+test "if an exchange begins while she's asked about undoing an entry, she's told it's too late" {
   tab = ask_to_undo_rebuy()
   wait(6s)
   expect question(tab) == "It's too late to undo this. Seat 3 keeps the 5 yellow."
@@ -29,7 +29,7 @@ test "a question that's open as an exchange begins says that it's too late to un
   expect figures(tab) == ["8 of 8", "5,625"]
 }
 
-test "an undo that's confirmed just before an exchange counts" {
+test "an entry is undone if that's confirmed just before an exchange" {
   tab = ask_to_undo_rebuy()
   wait(4s)
   tab.click("Undo it")
@@ -84,7 +84,7 @@ fn bad_news(meanwhile: Meanwhile, name: Str) -> Text? {
   }
 }
 
-test "whatever happens while it's asked, Undo it either undoes the entry or says that it didn't" {
+test "whatever happens meanwhile, an entry's Undo it either undoes it or says that it didn't" {
   set_time_limit(3m)
   (name, entry, button) =
     each(("Seat 3", "rebuy", "Rebuy Seat 3"), ("Seat 9", "arrival", "Add a player"))
@@ -113,7 +113,7 @@ test "whatever happens while it's asked, Undo it either undoes the entry or says
   expect question(tab) == ""
 }
 
-test "so does the Undo it of a swap" {
+test "whatever another tab does, a swap's Undo it either undoes it or says that it didn't" {
   tab = game_after(until_exchange, entries_through: 3)
   hand_in(tab, [9])
   tab.click("Recount Seat 1")
