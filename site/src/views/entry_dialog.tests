@@ -125,6 +125,17 @@ test "a late arrival takes the next seat, counts in the places and has a turn in
   expect tab.is_visible("Finish the exchange")
 }
 
+test "a name that's taken is refused whatever its capitals, until it's edited" {
+  tab = start_game(names: "Ada, Bo", entries_through: 3)
+  tab.type("Late arrival's name", "ADA")
+  tab.press("enter")
+  expect shown(tab, ".refusal") == ["That name is taken. Add an initial to tell the players apart."]
+  tab.type("Late arrival's name", "Ada B")
+  expect shown(tab, ".refusal") == [] and offered(tab) == ""
+  tab.press("enter")
+  expect offered(tab) == "Give 5,000 to Ada B | 5 yellow"
+}
+
 test "typing a name sets off no shortcut, and Enter shows the stack but doesn't hand it over" {
   tab = start_game(entries_through: 3)
   tab.press_in("Late arrival's name", "p")

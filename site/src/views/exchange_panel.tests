@@ -60,6 +60,15 @@ test "a count that's more than the table has is refused, and an earlier slip can
     == ["The case has 82 black left. Rounding has added 125 to the table."]
 }
 
+test "a Recount that's canceled leaves the swap, and the next player's turn" {
+  tab = game_after(until_exchange)
+  hand_in(tab, [9])
+  for button in ["Recount Seat 1", "Cancel"] { tab.click(button) }
+  expect tab.is_visible("Recount Seat 1") and tab.is_visible("Seat 2 hands in")
+  expect shown(tab, ".totals")
+    == ["The case has 83 black left. Rounding has added 75 to the table."]
+}
+
 test "players can go out of turn, those who are out have none, and missing chips are pointed out" {
   tab = game_after(until_exchange, names: eight_names)
   tab.type("How many green", "7")

@@ -61,6 +61,11 @@ pub fn knock_out(tab: BrowserTab, names: [Str]) {
   for name in names { tab.click("Knock out {name}") }
 }
 
+// Knocks out Seats 1 to 7 in order, which leaves Seat 8 the winner.
+pub fn knock_out_all_but_seat_8(tab: BrowserTab) {
+  for seat in 1..=7 { tab.click("Knock out Seat {seat}") }
+}
+
 // The players whose turn it is in an exchange hand in these counts, one after another.
 pub fn hand_in(tab: BrowserTab, counts: [Int], color: Str = "green") {
   for count in counts {
@@ -98,3 +103,17 @@ pub fn figures(tab: BrowserTab) -> List<Text> { shown(tab, ".figures dd")[..2] }
 pub fn offered(tab: BrowserTab) -> Text {
   shown(tab, ".entry h2, .entry .pile-count, .entry p").join(" | ")
 }
+
+pub fn type_blind(tab: BrowserTab, amount: Str) { tab.type(css(".set-blinds input"), amount) }
+
+pub fn set_blind(tab: BrowserTab, amount: Str) {
+  tab.click("Change")
+  type_blind(tab, amount)
+  tab.click("Set")
+}
+
+// The line that announces the next blinds, and their mark.
+pub fn announced(tab: BrowserTab) -> Text { shown(tab, ".next, .next-blinds .badge").join(", ") }
+
+// The refusal or the question that the blinds form shows.
+pub fn advice(tab: BrowserTab) -> Text { shown(tab, ".set-blinds [role=alert]").join(" ") }

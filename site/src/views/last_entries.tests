@@ -2,7 +2,8 @@
 import test_tabs { open_tab, wait }
 import ../state/speaker { Speaker }
 import ./host {
-  SilentSpeaker, clock_face, come_back_after, finish_exchange, game_after, offered, until_exchange,
+  SilentSpeaker, advice, announced, clock_face, come_back_after, finish_exchange, game_after,
+  knock_out_all_but_seat_8, offered, set_blind, until_exchange,
 }
 
 with test_tabs, Speaker = SilentSpeaker {}
@@ -64,6 +65,36 @@ test "Paused for last entries shows if the break was paused already, but not at 
   wait(5s)
   tab.click("Pause")
   expect clock_face(tab).starts_with("Break | 0:55 |") and not tab.is_visible(notice)
+}
+
+test "a break that's paused for last entries stays so through a win and the runner-up's rebuy" {
+  first = game_after(until_exchange + 11m, entries_through: 6)
+  first.click("Keep them for now")
+  knock_out_all_but_seat_8(first)
+  tab = come_back_after(first, 10m)
+  for button in ["Rebuy for Seat 7", "Hand over"] { tab.click(button) }
+  expect clock_face(tab).starts_with("Break | 0:00 |") and tab.is_visible(notice)
+  tab.press("p")
+  expect clock_face(tab).starts_with("Level 7 | 20:00 | 200 / 400 |")
+  expect tab.is_visible("Entries closed")
+}
+
+test "blinds can be set in a break that's paused for last entries, and begin on Resume" {
+  tab = game_after(until_exchange + 11m, entries_through: 6)
+  tab.click("Keep them for now")
+  set_blind(tab, "250")
+  expect clock_face(tab) == "Break | 0:00 | 250 / 500" and announced(tab) == "set by you"
+  expect tab.is_visible(notice)
+  tab.click("Resume")
+  expect clock_face(tab).starts_with("Level 7 | 20:00 | 250 / 500 |")
+}
+
+test "a break that's paused for last entries refuses blinds that need the chips it has retired" {
+  tab = game_after(until_exchange + 11m, entries_through: 6)
+  finish_exchange(tab)
+  set_blind(tab, "250")
+  expect advice(tab) == "The chips can't pay that exactly. Type a multiple of 100."
+  expect clock_face(tab) == "Break | 0:00 | 300 / 600" and tab.is_visible(notice)
 }
 
 test "a rehearsal skips from a break that's paused at 0:00 to the start of the next level" {

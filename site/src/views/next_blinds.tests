@@ -1,24 +1,11 @@
 import test_tabs { BrowserTab, css, open_blank_tab, open_tab, wait }
 import ../state/speaker { Speaker }
 import ./host {
-  SilentSpeaker, clock_face, come_back_after, finish_exchange, game_after, schedule, shown,
-  unheard_by, until_exchange,
+  SilentSpeaker, advice, announced, clock_face, come_back_after, finish_exchange, game_after,
+  knock_out_all_but_seat_8, schedule, set_blind, shown, type_blind, unheard_by, until_exchange,
 }
 
 with test_tabs, Speaker = SilentSpeaker {}
-
-fn type_blind(tab: BrowserTab, amount: Str) { tab.type(css(".set-blinds input"), amount) }
-
-fn set_blind(tab: BrowserTab, amount: Str) {
-  tab.click("Change")
-  type_blind(tab, amount)
-  tab.click("Set")
-}
-
-// The line that announces the next blinds, and their mark.
-fn announced(tab: BrowserTab) -> Text { shown(tab, ".next, .next-blinds .badge").join(", ") }
-
-fn advice(tab: BrowserTab) -> Text { shown(tab, ".set-blinds [role=alert]").join(" ") }
 
 test "blinds that are set are announced, scheduled and played, and then the clock chooses again" {
   tab = game_after(5m)
@@ -297,6 +284,21 @@ test "an exchange announces nothing once the blinds are left to the clock" {
   expect tab.is_focused("Change") and not tab.screen().contains("set by you")
 }
 
+test "letting the clock choose doesn't call off an exchange that set blinds brought forward" {
+  first = game_after(45m)
+  set_blind(first, "1000")
+  first.click("Set anyway")
+  tab = come_back_after(first, 16m)
+  expect tab.is_visible("Retire the green 25s and black 100s")
+
+  tab.click("Let the clock choose")
+  expect tab.is_visible("Retire the green 25s and black 100s")
+  expect tab.is_visible("The clock will choose the next blinds.")
+  expect schedule(tab)[0] == "10:10 AM, 4, 500 / 1,000"
+  tab.click("Keep them for now")
+  expect clock_face(tab) == "Break | 9:00 | 100 / 200"
+}
+
 test "an exchange offers Change though nothing was set, even once it has outlasted its break" {
   first = game_after(until_exchange - 5s)
   wait(5s)
@@ -355,7 +357,7 @@ test "a tab that hasn't heard that the level has begun can't set or clear the on
 test "set blinds come back with an undone win" {
   tab = game_after(5m)
   set_blind(tab, "100")
-  for seat in 1..=7 { tab.click("Knock out Seat {seat}") }
+  knock_out_all_but_seat_8(tab)
   later = come_back_after(tab, 30m)
   later.click("Undo the last knockout")
   expect announced(later) == "Next: 100 / 200, set by you"

@@ -51,6 +51,12 @@ test "moving the finish replans the coming levels, and leaves the running one" {
   ]
 }
 
+test "the finish can be moved to twelve hours after the start, and no later" {
+  tab = start_game(home_by: "20:45")
+  tab.click("15 min later")
+  expect shown(tab, ".figures dd").has("9:00 PM") and tab.is_disabled("15 min later")
+}
+
 test "the page says when the plan has steepened or eased, and by how much" {
   first = start_game(names: eight_names)
   expect shown(first, ".drift") == []

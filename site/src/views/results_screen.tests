@@ -2,7 +2,7 @@ import test_tabs { open_tab, wait }
 import ../state/speaker { Speaker }
 import ./host {
   SilentSpeaker, clock_face, come_back_after, eight_names, figures, game_after, hand_in, knock_out,
-  offered, shown, start_game, until_exchange,
+  knock_out_all_but_seat_8, offered, shown, start_game, until_exchange,
 }
 
 with test_tabs, Speaker = SilentSpeaker {}
@@ -87,6 +87,22 @@ test "the runner-up can rebuy from the results, which restarts the clock, runnin
   tab.click("Knock out Seat 2")
   expect shown(tab, "h1, .rebuys") == ["Seat 1 wins", "1 rebuy"]
   expect shown(tab, "li b, li span, li .rebuys") == ["2nd", "Seat 2"]
+}
+
+test "after a win in an exchange, the runner-up can rebuy only once the exchange is put off" {
+  tab = game_after(until_exchange + 2m, entries_through: 6)
+  knock_out_all_but_seat_8(tab)
+  expect tab.is_visible("Seat 8 wins") and tab.is_disabled("Rebuy for Seat 7")
+  expect tab.is_visible("No entry can be made until the exchange is finished or put off")
+
+  for button in ["Undo the last knockout", "Keep them for now", "Knock out Seat 7"] {
+    tab.click(button)
+  }
+
+  tab.click("Rebuy for Seat 7")
+  expect offered(tab) == "Give 5,000 to Seat 7 | 5 yellow"
+  tab.click("Hand over")
+  expect clock_face(tab).starts_with("Break | 8:00 |") and figures(tab) == ["2 of 8", "22,500"]
 }
 
 test "the results list each player once, with their rebuys" {
