@@ -1,5 +1,5 @@
 // An entry is a rebuy or a late arrival. This works out the stack that the case can give one.
-// When one can be made, and by whom, is left to game.stet.
+// When one can be made, and by whom, is left to game/entering.stet.
 import json { Json }
 import ./bank { Bank, can_break_any_chip, is_owned }
 import ./chips { Pile, Piles, exact_worth }

@@ -49,3 +49,10 @@ pub fn new_game(
     entry_terms: entries_through.map(level => Terms(level, case, bank)),
   )
 }
+
+// The usual game, if it has been left alone for this many minutes.
+pub fn game_at(minutes: Int) -> Game {
+  var game = new_game()
+  game.advance(minute(minutes))
+  game
+}

@@ -1,9 +1,5 @@
-// Makes entries in games that are under way.
-import ./bank { Bank, Stock }
-import ./chips { Pile, Piles }
-import ./entries { Entrant, Refusal, Terms }
-import ./game { Game }
-import ./samples { case_of, evening_of, minute, new_game }
+import ../chips { Pile, Piles }
+import ../samples { case_of, evening_of, minute, new_game }
 
 fn enter(edit game: Game, entrant: Entrant, at: Int) { game.enter(game.offer(entrant), minute(at)) }
 
