@@ -11,7 +11,13 @@ import ./roster { Roster }
 import ./timer { Timer }
 import ./timetable { Evening }
 
-part game/clock, game/knockouts, game/set_blinds, game/exchanges, game/entering, game/chip_count
+part game/clock
+part game/knockouts
+part game/set_blinds
+part game/exchanges
+part game/entering
+part game/last_entries
+part game/chip_count
 
 pub data Level is Json { small_blind: Int, starts_at: Moment }
 
@@ -22,6 +28,10 @@ pub Phase is Json
 // The levels that were planned when the clock started, for comparing later plans with.
 pub data OpeningPlan is Json { evening: Evening, levels: List<Level> }
 
+// A claim on the whole of a Game has to be written here, so they're grouped by subject. Those
+// without `method` are also checked as a saved game is read, and if they're reordered, Stet can't
+// tell that old saves still pass. The longer rules about what a method may change are spec
+// functions, at the top of their subject's file.
 pub type Game {
   pub readonly bank: Bank,
   pub readonly roster: Roster,
@@ -43,61 +53,31 @@ pub type Game {
   pub readonly is_paused_for_entries: Bool = false,
 }
   claim not @levels.is_empty() and @roster.names.size == @bank.players
+
+  // Exchanges (game/exchanges.stet)
   claim if @phase is :exchanging(exchange) { exchange.bank == @bank }
+  claim every pub method except [serve, take_back] { keeps_swaps(old self, self) }
+
+  // Entries (game/entering.stet)
+  claim every method { @entry_terms == old @entry_terms }
   claim if @phase is :exchanging(_) { @undoable.is_empty() }
   claim every entry in @undoable {
     entry.roster.names.size == entry.bank.players
       and entry.bank.smallest_chip() == @bank.smallest_chip()
       and entry.bank.makes_change()
   }
-  // An entry can be undone until the players or the chips change in some other way, or an exchange
-  // begins. So going back to the bank and the roster that it found undoes nothing else.
-  claim every pub method except [enter, undo_entry] {
-    if @roster == old @roster and @bank == old @bank and @phase is not :exchanging(_) {
-      @undoable == old @undoable
-    } else {
-      @undoable.is_empty()
-    }
-  }
-  // Blinds never fall.
+  claim every pub method except [enter, undo_entry] { ends_undoing_on_change(old self, self) }
+
+  // The clock (game/clock.stet)
+  //
+  // Blinds never fall, and the running ones can be paid in the smallest chip that's on the table.
   claim every i in 1..@levels.size { @levels[i - 1].small_blind <= @levels[i].small_blind }
-  // The running blinds can be paid exactly, in the smallest chip that's still on the table.
   claim if @phase is :playing { can_pay(@bank, @levels[@levels.size - 1].small_blind) }
-  // Blinds that the host has set don't fall, and can be paid whether or not an exchange is
-  // finished.
-  claim if @host_blind is some(set) {
-    set >= @levels[@levels.size - 1].small_blind
-      and can_pay(@bank, set)
-      and if @phase is :exchanging(exchange) { set % exchange.new_chip().value == 0 }
-  }
-  // Unless she changes or clears them, they stay until the next level begins with just those. Then
-  // nothing is set.
-  claim every pub method except [set_next_blind, let_clock_choose] {
-    if @levels.size == old @levels.size {
-      @host_blind == old @host_blind
-    } else {
-      @host_blind is none
-        and if old @host_blind is some(set) { @levels[old @levels.size].small_blind == set }
-    }
-  }
   // A level that has begun never changes, and nor does the length of a level.
   claim every method {
     (old @levels).is_prefix_of(@levels) and @evening.level_minutes == old @evening.level_minutes
   }
-  claim every method { @entry_terms == old @entry_terms }
-  // A break that's paused for last entries keeps them open, until the host resumes or ends it.
-  claim if @is_paused_for_entries {
-    @phase is :resting
-      and @timer.is_paused()
-      and @entry_terms is some(terms)
-      and @levels.size == terms.last_level
-  }
-  claim every pub method except [resume, end_break] {
-    if old @is_paused_for_entries { @is_paused_for_entries }
-  }
-  claim every pub method except [finish_exchange, skip_exchange] {
-    if @is_paused_for_entries { old @is_paused_for_entries }
-  }
+  claim every method except [move_finish] { @evening == old @evening }
   // Only the passing of time ends a level, and only a pause, an undone win or an entry moves its
   // end. Each of those claims to keep the time that's left.
   claim every pub method except [advance, end_break] {
@@ -126,37 +106,46 @@ pub type Game {
     finish_exchange,
     skip_exchange,
   ] { @phase == old @phase }
-  // While the results are up, nothing moves the clock, not even a tab that hasn't heard of the win.
-  claim every pub method except [bring_back, enter, serve, take_back] {
-    if (old self).is_over() {
-      @timer == old @timer
-        and @levels == old @levels
-        and @phase == old @phase
-        and @roster == old @roster
-    }
-  }
-  // The plan is steered by who is left and by the finish, which change only when the host says so.
+
+  // Knockouts (game/knockouts.stet)
   claim every method except [knock_out, bring_back, enter, undo_entry] { @roster == old @roster }
-  claim every method except [move_finish] { @evening == old @evening }
-  // Chips leave the case, or go out of play, only as an entry or a finished exchange says.
-  claim every method except [enter, undo_entry] {
-    @bank == old @bank or (old @phase is :exchanging(exchange) and @bank == exchange.finish())
+  claim every pub method except [bring_back, enter, serve, take_back] { keeps_win(old self, self) }
+
+  // Blinds that the host has set (game/set_blinds.stet)
+  //
+  // They don't fall, and can be paid whether or not an exchange is finished.
+  claim if @host_blind is some(set) {
+    set >= @levels[@levels.size - 1].small_blind
+      and can_pay(@bank, set)
+      and if @phase is :exchanging(exchange) { set % exchange.new_chip().value == 0 }
   }
-  // The deal gives a smallest chip that can make change for the others, and no exchange undoes
-  // that.
-  claim every pub method {
-    if (old self).can_make_change() { @can_make_change() }
+  claim every pub method except [set_next_blind, let_clock_choose] {
+    honors_set_blinds(old self, self)
   }
-  // Once someone has traded, an exchange can't be dropped or begun again, but only finished.
-  claim every pub method except [serve, take_back] {
-    if old @phase is :exchanging(exchange) and any swap in exchange.swaps { swap is not none } {
-      @phase == old @phase or (@phase is :resting and @bank == exchange.finish())
-    }
+
+  // The pause for last entries (game/last_entries.stet)
+  //
+  // It keeps entries open, until the host resumes or ends the break.
+  claim if @is_paused_for_entries {
+    @phase is :resting
+      and @timer.is_paused()
+      and @entry_terms is some(terms)
+      and @levels.size == terms.last_level
   }
-  // A chip that has left the case is never counted as being there, unless its swap or its entry
-  // is undone.
+  claim every pub method except [resume, end_break] {
+    if old @is_paused_for_entries { @is_paused_for_entries }
+  }
+  claim every pub method except [finish_exchange, skip_exchange] {
+    if @is_paused_for_entries { old @is_paused_for_entries }
+  }
+
+  // The count of the chips (game/chip_count.stet)
+  claim every method except [enter, undo_entry] { keeps_bank_or_finishes_exchange(old self, self) }
   claim every pub method except [serve, take_back, enter, undo_entry] {
     keeps_count(old self, self)
+  }
+  claim every pub method {
+    if (old self).can_make_change() { @can_make_change() }
   }
 
 pub Game is Json

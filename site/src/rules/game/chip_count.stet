@@ -2,6 +2,27 @@
 // way.
 part of game
 
+// Apart from an entry, only a finished exchange takes chips from the case or puts them out of play.
+internal spec fn keeps_bank_or_finishes_exchange(before: Game, after: Game) -> Bool {
+  after.bank == before.bank
+    or (before.phase is :exchanging(exchange) and after.bank == exchange.finish())
+}
+
+// A chip that has left the case is never counted as being there, unless its swap or its entry is
+// undone. So each color that's still in play was in play before, and the case has as many of it.
+internal spec fn keeps_count(before: Game, after: Game) -> Bool {
+  retired = before.bank.stocks.size - after.bank.stocks.size
+  retired >= 0 and every i in 0..after.bank.stocks.size {
+    (was, stock) = (before.bank.stocks[retired + i], after.bank.stocks[i])
+    stock.pile(stock.owned) == was.pile(was.owned) and after.in_case(stock) == before.in_case(was)
+  }
+}
+
+// The deal gives a smallest chip that can make change for the others, and nothing undoes that.
+spec fn Game.can_make_change(self) -> Bool {
+  can_break_any_chip(@bank) and can_break_any_chip(@lasting_bank())
+}
+
 fn can_pay(bank: Bank, amount: Int) -> Bool { amount > 0 and amount % bank.smallest_chip() == 0 }
 
 // The chips that will be in play once any exchange that's under way is over.
@@ -9,23 +30,10 @@ spec fn Game.lasting_bank(self) -> Bank {
   if @phase is :exchanging(exchange) { exchange.finish() } else { @bank }
 }
 
-spec fn Game.can_make_change(self) -> Bool {
-  can_break_any_chip(@bank) and can_break_any_chip(@lasting_bank())
-}
-
 // What the case really has of a color. The bank hears of an exchange's swaps only at its end.
 spec fn Game.in_case(self, stock: Stock) -> Int {
   handed_out = if @phase is :exchanging(exchange) { exchange.chips_given(stock.value) } else { 0 }
   stock.owned - stock.on_table - handed_out
-}
-
-// Each color that's still in play was in play before, and the case has as many of it as it had.
-internal spec fn keeps_count(before: Game, after: Game) -> Bool {
-  retired = before.bank.stocks.size - after.bank.stocks.size
-  retired >= 0 and every i in 0..after.bank.stocks.size {
-    (was, stock) = (before.bank.stocks[retired + i], after.bank.stocks[i])
-    stock.pile(stock.owned) == was.pile(was.owned) and after.in_case(stock) == before.in_case(was)
-  }
 }
 
 pub proof fn the_case_is_never_overdrawn(game: Game) {

@@ -2,6 +2,18 @@
 // ../entries.stet.
 part of game
 
+// An entry can be undone until the players or the chips change in some other way, or an exchange
+// begins. So going back to the bank and the roster that it found undoes nothing else.
+internal spec fn ends_undoing_on_change(before: Game, after: Game) -> Bool {
+  if after.roster == before.roster
+      and after.bank == before.bank
+      and after.phase is not :exchanging(_) {
+    after.undoable == before.undoable
+  } else {
+    after.undoable.is_empty()
+  }
+}
+
 // A level is counted as it begins, so this takes in any break after the last level for entries.
 pub fn Game.are_entries_open(self) -> Bool {
   @entry_terms is some(terms) and @levels.size <= terms.last_level

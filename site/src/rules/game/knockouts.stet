@@ -1,6 +1,18 @@
 // Players going out and being brought back, and the win.
 part of game
 
+// While the results are up, nothing moves the clock, not even a tab that hasn't heard of the win.
+internal spec fn keeps_win(before: Game, after: Game) -> Bool {
+  if before.is_over() {
+    after.timer == before.timer
+      and after.levels == before.levels
+      and after.phase == before.phase
+      and after.roster == before.roster
+  } else {
+    true
+  }
+}
+
 pub fn Game.is_over(self) -> Bool { @roster.players_left() == 1 }
 
 fn Game.won_at(self) -> Moment? {

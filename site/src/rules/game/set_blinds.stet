@@ -1,6 +1,19 @@
 // The host setting the next level's blinds herself.
 part of game
 
+// Unless she changes or clears them, they stay until the next level begins with just those. Then
+// nothing is set.
+internal spec fn honors_set_blinds(before: Game, after: Game) -> Bool {
+  if after.levels.size == before.levels.size {
+    after.host_blind == before.host_blind
+  } else {
+    after.host_blind is none
+      and if before.host_blind is some(set) {
+        after.levels.get(before.levels.size)?.small_blind == set
+      }
+  }
+}
+
 // Why the host can't set the next level's blinds at some amount.
 pub type BlindRefusal = too_late | falls(least: Int) | unpayable(chip: Value)
 
