@@ -201,8 +201,8 @@ pub fn Game.resume(edit self, now: Moment) {
 // The time that's left in the level or the break. The clock stands still once someone has won.
 fn Game.time_left(self, now: Moment) -> Duration { @timer.time_left(@won_at() else now) }
 
-// Leaves the clock with this much time, whether or not someone has won. If it was waiting at zero
-// for want of chips, the next level then begins now, so that it isn't cut short.
+// Leaves the clock with this much time, whether or not someone has won. If it was waiting at zero,
+// as for want of chips, the next level then begins now, so that it isn't cut short.
 fn Game.keep_time(edit self, left: Duration, now: Moment) {
   if not @timer.is_paused() { @timer = Timer((@won_at() else now) + left) }
 }

@@ -36,14 +36,12 @@ pub fn Game.bring_back(edit self, seat: Size, now: Moment) {
     @timer == old @timer
   }
 
-  won = @won_at()
+  (was_over, left) = (@is_over(), @time_left(now))
   if @roster.place(seat) is not none { @undoable.clear() }
   @roster.bring_back(seat)
 
   // Nobody played while the results were up, so that time is given back as a pause's is.
-  if won is some(at) and not @is_over() and not @timer.is_paused() {
-    @timer = Timer(now + @timer.time_left(at))
-  }
+  if was_over and not @is_over() { @keep_time(left, now) }
 }
 
 // However much later a last knockout is undone, the game is as the table left it.
