@@ -76,7 +76,6 @@ pub fn Game.finish_exchange(edit self, now: Moment) {
   }
 
   claim identical(self, old self) or @spares_next_level(now)
-  claim identical(self, old self) or @spares_last_entries(now)
   claim identical(self, old self) or goes_on_resting(old self, self, now)
 
   if not @is_over() and @waiting_seats().is_empty() and @phase is :exchanging(exchange) {
@@ -90,7 +89,6 @@ pub fn Game.finish_exchange(edit self, now: Moment) {
 pub fn Game.skip_exchange(edit self, now: Moment) {
   claim @bank == old @bank
   claim identical(self, old self) or @spares_next_level(now)
-  claim identical(self, old self) or @spares_last_entries(now)
   claim identical(self, old self) or goes_on_resting(old self, self, now)
 
   if not @is_over() and @phase is :exchanging(exchange) and not exchange.has_begun() { @rest(now) }

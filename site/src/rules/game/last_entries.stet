@@ -4,22 +4,14 @@ part of game
 // If an exchange leaves less than this before entries close, the break is paused.
 const least_time_for_entries = 2m
 
-// Nobody can come in during an exchange. So if the next level will close entries, it doesn't begin
-// by itself within two minutes of the exchange's end.
-spec fn Game.spares_last_entries(self, now: Moment) -> Bool {
-  if @entry_terms is some(terms) and @levels.size == terms.last_level {
-    @phase is :resting and (@timer.is_paused() or @timer.ends_at >= now + 2m)
-  } else {
-    true
-  }
-}
-
-// The break goes on with the time that it had. It's newly paused only for last entries, and that's
-// just when it follows their last level and has less than two minutes left.
+// The break goes on with the time that it had. Nobody can come in during an exchange, so it's
+// paused if it follows the last level for entries and has less than two minutes left, and only
+// then.
 spec fn goes_on_resting(before: Game, after: Game, now: Moment) -> Bool {
   left = before.timer.time_left(now)
   is_last_chance = before.entry_terms is some(terms) and before.levels.size == terms.last_level
-  after.timer.time_left(now) == left
+  after.phase is :resting
+    and after.timer.time_left(now) == left
     and after.is_paused_for_entries == (is_last_chance and left < 2m)
     and after.timer.is_paused() == (before.timer.is_paused() or after.is_paused_for_entries)
 }
