@@ -1,8 +1,11 @@
 // Tonight's game. It's saved at each change, so it survives a reload and is the same in every tab.
+// Each button that changes it has a function here, and a new one should call `change` as they do.
 import json { Json }
 import storage
 import ../rules/blinds { SmallBlind }
+import ../rules/chips { Count }
 import ../rules/entries { Entry, Offer }
+import ../rules/exchange { Swap }
 import ../rules/game { Game, Level }
 import ../rules/plan { PlannedLevel }
 import ../rules/timetable { Evening }
@@ -46,63 +49,13 @@ task tick {
   }
 }
 
+// Reads the time, and moves the game on if this tab's copy of it has run out.
 fn catch_up() {
   @this_second = Clock.now().round_down(1s)
   moment = @now
-  if @game?.is_behind(moment) == true { save_change(it => it.advance(moment)) }
-}
-
-fn save_change(make_change: pure fn(edit Game)) {
-  @saved.change(it => if edit it.game is some(current) { make_change(edit current) })
-}
-
-// Changes the game as it stands at this moment, which is passed too.
-pub fn change(make_change: pure fn(edit Game, Moment)) {
-  catch_up()
-  moment = @now
-  save_change(it => make_change(edit it, moment))
-  catch_up()
-}
-
-// Makes a change that may be refused, and returns whether it was made. The game that's saved may be
-// newer than this tab's, so it's brought up to this moment first, in case it's now too late.
-pub fn attempt(make_change: pure fn(edit Game, Moment) -> Bool) -> Bool {
-  catch_up()
-  moment = @now
-  is_made = @saved.change(it => {
-    edit current = it.game else return false
-    current.advance(moment)
-    make_change(edit current, moment)
-  })
-
-  catch_up()
-  is_made
-}
-
-// Returns false if the offer is refused.
-pub fn enter(shown: Offer) -> Bool {
-  attempt((it, moment) => {
-    it.enter(shown, moment) catch _ { return false }
-    true
-  })
-}
-
-// Another tab may have begun a new game, and made just such an entry in it.
-pub fn undo_entry(shown: Entry, game_start: Moment) -> Bool {
-  attempt((it, moment) => it.evening.start == game_start and it.undo_entry(shown, moment))
-}
-
-// Returns false if the blinds are a jump that she hasn't confirmed, or are refused, as they are
-// once the level that she meant has begun.
-pub fn set_next_blind(small_blind: SmallBlind, shown: [Level], confirmed: SmallBlind?) -> Bool {
-  attempt((it, moment) => it.set_next_blind(small_blind, shown, moment, confirmed: confirmed))
-}
-
-pub fn let_clock_choose(shown: [Level]) {
-  change((it, moment) => {
-    it.advance(moment)
-    it.let_clock_choose(shown)
-  })
+  if @game?.is_behind(moment) == true {
+    @saved.change(it => if edit it.game is some(current) { current.advance(moment) })
+  }
 }
 
 // Starts a game with the stacks that the host was shown, since she has already counted them out.
@@ -115,18 +68,117 @@ pub fn start(preview: Game, is_rehearsal: Bool = false) {
 
 pub fn end(started_at: Moment) { @saved.change(it => it.end(started_at)) }
 
-// Winds a rehearsal on to the end of the running level or break.
-pub fn skip_ahead() {
+// A press changes the saved game, which is newer than this tab's copy if the tab has fallen behind.
+// So its level or break may have run out unseen, as when this tab still shows a pause that another
+// has ended. Only then does it matter whether the press or the clock goes first.
+type Order =
+  // The press is about the level, break or exchange that the host sees. If the clock went first, a
+  // win would count in a level that nobody played, and End the break would find no break to end.
+  | press_first
+  // The press has a deadline, such as the close of entries, which it mustn't slip in after.
+  | clock_first
+
+// Changes the game at this moment, which is passed too. Returns the change's answer, or none if
+// there's no game any more.
+fn change<R: Owned>(order: Order, make_change: pure fn(edit Game, Moment) -> R) -> ignorable R? {
   catch_up()
   moment = @now
+  answer = @saved.change(it => {
+    edit current = it.game else return none
+    if order == :clock_first { current.advance(moment) }
+    some(make_change(edit current, moment))
+  })
 
-  // This doesn't catch up yet, or a break that was paused at 0:00 would cost the level after it.
-  save_change(it => it.resume(moment))
-  left = @game?.timer.time_left(moment) else return
+  catch_up()
+  answer
+}
+
+// The clock
+
+pub fn toggle_pause() {
+  change(:press_first, (it, moment) => {
+    if it.timer.is_paused() { it.resume(moment) } else { it.pause(moment) }
+  })
+}
+
+// Another tab may have gone on to a later break, or another game, which these blinds aren't for.
+pub fn end_break(small_blind: Int, shown: [Level]) {
+  change(:press_first, (it, moment) => if it.levels == shown { it.end_break(small_blind, moment) })
+}
+
+pub fn move_finish(shift: Duration) {
+  change(:press_first, (it, moment) => it.move_finish(shift, moment))
+}
+
+// Winds a rehearsal on to the end of the running level or break.
+pub fn skip_ahead() {
+  // This is read before the clock moves on, or a break that was paused at 0:00 would cost the level
+  // after it.
+  left = change(:press_first, (it, moment) => {
+    it.resume(moment)
+    it.timer.time_left(moment)
+  }) else return
+
   @saved.change(it => if it.is_rehearsal { it.seconds_skipped += left.seconds() })
   catch_up()
 }
 
-pub fn toggle_pause() {
-  change((it, moment) => if it.timer.is_paused() { it.resume(moment) } else { it.pause(moment) })
+// Knockouts
+
+pub fn knock_out(seat: Size) {
+  change(:press_first, (it, moment) => it.knock_out(seat, moment))
+}
+
+pub fn bring_back(seat: Size) {
+  change(:press_first, (it, moment) => it.bring_back(seat, moment))
+}
+
+// Set blinds
+
+// Returns false if the blinds are a jump that she hasn't confirmed, or are refused, as they are
+// once the level that she meant has begun.
+pub fn set_next_blind(small_blind: SmallBlind, shown: [Level], confirmed: SmallBlind?) -> Bool {
+  change(:clock_first, (it, moment) => {
+    it.set_next_blind(small_blind, shown, moment, confirmed: confirmed)
+  }) else false
+}
+
+pub fn let_clock_choose(shown: [Level]) {
+  change(:clock_first, (it, _) => it.let_clock_choose(shown))
+}
+
+// Exchanges
+
+pub fn serve(seat: Size, counts: [Count]) {
+  change(:press_first, (it, _) => it.serve(seat, counts))
+}
+
+// Returns false if nothing was undone.
+pub fn take_back(seat: Size, shown: Swap) -> Bool {
+  change(:clock_first, (it, _) => it.take_back(seat, shown)) else false
+}
+
+pub fn finish_exchange() {
+  change(:press_first, (it, moment) => it.finish_exchange(moment))
+}
+
+pub fn skip_exchange() {
+  change(:press_first, (it, moment) => it.skip_exchange(moment))
+}
+
+// Entries
+
+// Returns false if the offer is refused.
+pub fn enter(shown: Offer) -> Bool {
+  change(:clock_first, (it, moment) => {
+    it.enter(shown, moment) catch _ { return false }
+    true
+  }) else false
+}
+
+// Another tab may have begun a new game, and made just such an entry in it.
+pub fn undo_entry(shown: Entry, game_start: Moment) -> Bool {
+  change(:clock_first, (it, moment) => {
+    it.evening.start == game_start and it.undo_entry(shown, moment)
+  }) else false
 }

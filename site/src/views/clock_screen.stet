@@ -63,7 +63,7 @@ view RehearsalBar(game: Game) {
 view MoveFinish(game: Game, shift: Duration, label: Str) {
   <button
     disabled={not game.can_move_finish(shift, tonight.now)}
-    on.click={tonight.change((it, now) => it.move_finish(shift, now))}
+    on.click={tonight.move_finish(shift)}
   >
     {label}
   </button>
@@ -79,14 +79,11 @@ view Controls(game: Game) {
       }
     </button>
     if game.phase is :resting and tonight.coming.first() is some(next) {
-      <button class="large" on.click={end_break(game, next.small_blind)}>"End the break"</button>
+      <button class="large" on.click={tonight.end_break(next.small_blind, game.levels)}>
+        "End the break"
+      </button>
     }
   </div>
-}
-
-// Another tab may have gone on to a later break, or another game, which these blinds aren't for.
-fn end_break(shown: Game, small_blind: Int) {
-  tonight.change((it, now) => if it.levels == shown.levels { it.end_break(small_blind, now) })
 }
 
 view Blinds(game: Game) {

@@ -48,7 +48,7 @@ pub view Ledger(exchange: Exchange, names: [Text], on.recount: Size) {
     detail = "{entry.player} got {entry.received}. Put things back as they were, and count again."
     if not await dialog.confirm("Undo this swap?", detail: detail, accept: "Undo it") { return }
     await on.recount(entry.seat)
-    if not tonight.attempt((it, _) => it.take_back(entry.seat, swap)) {
+    if not tonight.take_back(entry.seat, swap) {
       news = "Nothing was undone, since {entry.player}'s swap has changed or the exchange is over."
       toasts.show(news, kind: :warning, duration: 0s)
     }

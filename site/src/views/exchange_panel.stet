@@ -25,9 +25,7 @@ pub view ExchangePanel(game: Game, exchange: Exchange) {
         </p>
       </hgroup>
       if not exchange.has_begun() {
-        <button class="ghost" on.click={tonight.change((it, now) => it.skip_exchange(now))}>
-          "Keep them for now"
-        </button>
+        <button class="ghost" on.click={tonight.skip_exchange()}>"Keep them for now"</button>
       }
     </header>
     if current is some(seat) {
@@ -56,7 +54,7 @@ view WrapUp(exchange: Exchange) {
   var takes_focus = focus.is_free_for_exchange()
 
   <div class="wrap-up" tabindex="-1" autofocus={@takes_focus}>
-    <button class="primary large" on.click={tonight.change((it, now) => it.finish_exchange(now))}>
+    <button class="primary large" on.click={tonight.finish_exchange()}>
       "Finish the exchange"
     </button>
     if chips.worth(exchange.uncollected) == 0 {

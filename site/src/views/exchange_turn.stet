@@ -13,12 +13,7 @@ pub view Turn(exchange: Exchange, seat: Size, name: Str) {
   live counts = @typed.filter_map(text => Count.of(try whole_number(text)))
   live quote = exchange.quote(@counts)
 
-  fn hand_over() {
-    (player, entered) = (seat, @counts)
-    tonight.change((it, _) => it.serve(player, entered))
-  }
-
-  <form class="turn" on.submit={hand_over()}>
+  <form class="turn" on.submit={tonight.serve(seat, @counts)}>
     <div class="hands-in">
       <h3>"{name} hands in"</h3>
       for i, pile in exchange.uncollected key i {

@@ -47,7 +47,7 @@ view Seat(game: Game, seat: Size, name: Str) {
         <button
           class="ghost small"
           aria-label="Bring back {name}"
-          on.click={tonight.change((it, now) => it.bring_back(seat, now))}
+          on.click={tonight.bring_back(seat)}
         >
           "Bring back"
         </button>
@@ -64,11 +64,7 @@ view Seat(game: Game, seat: Size, name: Str) {
       </span>
       <span class="place">{ordinal(place)}</span>
     } else {
-      <button
-        class="knock-out"
-        aria-label="Knock out {name}"
-        on.click={tonight.change((it, now) => it.knock_out(seat, now))}
-      >
+      <button class="knock-out" aria-label="Knock out {name}" on.click={tonight.knock_out(seat)}>
         "Knock out"
       </button>
     }

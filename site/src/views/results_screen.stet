@@ -30,7 +30,7 @@ pub view ResultsScreen(game: Game, winner: Size) {
       }
     </ol>
     if game.are_entries_open() { <RunnerUpRebuy game={game} seat={last.seat}/> }
-    <button class="ghost" on.click={tonight.change((it, now) => it.bring_back(last.seat, now))}>
+    <button class="ghost" on.click={tonight.bring_back(last.seat)}>
       <Icon name={icons.undo_2}/>"Undo the last knockout"
     </button>
   </main>
