@@ -4,7 +4,7 @@ import json { Json }
 import storage
 import ../rules/blinds { SmallBlind }
 import ../rules/chips { Count }
-import ../rules/entries { Entry, Offer }
+import ../rules/entries { Entry, Offer, UndoRefusal }
 import ../rules/exchange { Swap }
 import ../rules/game { Game, Level }
 import ../rules/plan { PlannedLevel }
@@ -176,9 +176,20 @@ pub fn enter(shown: Offer) -> Bool {
   }) else false
 }
 
-// Another tab may have begun a new game, and made just such an entry in it.
-pub fn undo_entry(shown: Entry, game_start: Moment) -> Bool {
+// An entry that the host has asked to undo. It names its game, since another tab may begin a new
+// one, and make just such an entry in it.
+pub data Undo { entry: Entry, game_start: Moment }
+
+pub fn Undo.refusal_in(self, game: Game?) -> UndoRefusal? {
+  match game {
+    some(current) if current.evening.start == @game_start => current.undo_refusal(@entry)
+    else => :game_over
+  }
+}
+
+// Returns false if nothing was undone.
+pub fn undo_entry(asked: Undo) -> Bool {
   change(:clock_first, (it, moment) => {
-    it.evening.start == game_start and it.undo_entry(shown, moment)
+    asked.refusal_in(it) is none and it.undo_entry(asked.entry, moment)
   }) else false
 }

@@ -2,30 +2,23 @@
 // to take the real chips back too, or that they stay where they are.
 import widgets/dialog
 import ../rules/entries { Entry, UndoRefusal }
-import ../state/tonight
+import ../state/tonight { Undo }
 import ./words { entry_name, piles_text }
 
-data Question { entry: Entry, game_start: Moment }
-
 // This stays until the entry is undone or the host closes it, whatever the game does.
-var asked: Question? = none
+var asked: Undo? = none
 
-pub fn ask_to_undo(take entry: Entry, game_start: Moment) {
-  @asked = Question { entry, game_start }
-}
+pub fn ask_to_undo(take entry: Entry, game_start: Moment) { @asked = Undo { entry, game_start } }
 
 fn undo() {
   question = copy @asked else return
-  if tonight.undo_entry(question.entry, question.game_start) { @asked = none }
+  if tonight.undo_entry(question) { @asked = none }
 }
 
 pub view UndoDialog() {
   question = @asked else return
   entry = question.entry
-  refusal = match tonight.game {
-    some(game) if game.evening.start == question.game_start => game.undo_refusal(entry)
-    else => some(UndoRefusal.game_over)
-  }
+  refusal = question.refusal_in(tonight.game)
 
   <dialog.AlertDialog
     aria-labelledby="undo-title"
