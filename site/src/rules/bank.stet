@@ -39,22 +39,22 @@ pub fn Bank.on_table(self) -> List<Pile> { @stocks.map(stock => stock.pile(stock
 
 pub fn Bank.worth(self) -> Int { chips.worth(@on_table()) }
 
-// Whether the smallest chip could make change for each of the others, if this many colors were
-// retired. Tens can't make change for a 25, so those two are never the smallest in play.
-pub fn Bank.makes_change(self, retired: Size = 0) -> Bool {
+// Whether the smallest chip's value would divide each of the others, if this many colors were
+// retired. Ten doesn't divide 25, so those two are never the smallest in play.
+pub fn Bank.smallest_divides_all(self, retired: Size = 0) -> Bool {
   require retired < @stocks.size
 
   @stocks[retired..].all(stock => stock.value % @stocks[retired].value == 0)
 }
 
-// This is the rule that `makes_change` checks, as claims state it.
-pub spec fn can_break_any_chip(bank: Bank) -> Bool {
+// This is the rule that `smallest_divides_all` checks, as claims state it.
+pub spec fn are_multiples_of_smallest(bank: Bank) -> Bool {
   every stock in bank.stocks { stock.value % bank.stocks[0].value == 0 }
 }
 
 // A value that divides the others is no use if there are too few chips of it. This says that any
 // chip could be bought with the smaller ones that are on the table.
-pub fn Bank.has_enough_change(self) -> Bool {
+pub fn Bank.has_enough_to_break_any_chip(self) -> Bool {
   every i in 1..@stocks.size { chips.worth(@on_table()[..i]) >= @stocks[i].value }
 }
 
@@ -76,9 +76,9 @@ pub fn Bank.can_retire(self, colors: Size) -> Bool {
   0 < colors < @stocks.size and @most_needed(colors) <= @stocks[colors].in_case()
 }
 
-// An exchange is offered only if the case can pay for it, and the table could still make change.
+// An exchange is offered only if the case can pay, and the new smallest chip divides the others.
 pub fn Bank.can_offer_exchange(self, colors: Size) -> Bool {
-  @can_retire(colors) and @makes_change(retired: colors)
+  @can_retire(colors) and @smallest_divides_all(retired: colors)
 }
 
 pub fn Bank.has_an_exchange(self) -> Bool {

@@ -1,5 +1,5 @@
 // Deals equal starting stacks from the host's case.
-import ./bank { Bank, PlayerCount, Stock, can_break_any_chip }
+import ./bank { Bank, PlayerCount, Stock, are_multiples_of_smallest }
 import ./chips { Pile, Piles }
 import ./stack_search
 
@@ -14,7 +14,9 @@ pub fn deal(case: Piles, players: PlayerCount, evening: Duration) -> Bank? {
     bank.players == players and every stock in bank.stocks { is_fair(stock, case, players) }
   }
 
-  claim if result is some(dealt) { can_break_any_chip(dealt) and dealt.has_enough_change() }
+  claim if result is some(dealt) {
+    are_multiples_of_smallest(dealt) and dealt.has_enough_to_break_any_chip()
+  }
 
   in_order = case.sorted_by(pile => pile.value)
   counts = try stack_search.best_counts(in_order, players, ideal_depth(evening), least_depth)
@@ -27,7 +29,7 @@ pub fn deal(case: Piles, players: PlayerCount, evening: Duration) -> Bank? {
   }
 
   bank = try Bank.of(stocks, players)
-  if not bank.makes_change() or not bank.has_enough_change() { return none }
+  if not bank.smallest_divides_all() or not bank.has_enough_to_break_any_chip() { return none }
   if opening_depth(bank) < least_depth { return none }
   bank
 }

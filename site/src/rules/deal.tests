@@ -23,7 +23,7 @@ test "a small color that won't go round stays in the case" {
   expect deal(case, 8, 4h)?.smallest_chip() == 25
 }
 
-test "tens and 25s are dealt together only with a chip that makes change for both" {
+test "tens and 25s are dealt together only with a chip whose value divides both" {
   expect stack_for(case_of([(10, 100), (25, 100), (50, 50), (100, 50)]), 8, 4h)
     == [(10, 5), (50, 3), (100, 6)]
   expect stack_for(case_of([(5, 20), (10, 100), (25, 100)]), 2, 1h) == [(5, 10), (10, 10), (25, 10)]
@@ -55,7 +55,7 @@ test "any case with twenty chips of a color for each player can be dealt" (
   if case.any(pile => pile.count >= 20 * players) { expect deal(case, players, 2h) is not none }
 }
 
-// Whether some color, with all those that it can make change for, gives everyone ten big blinds.
+// Whether some color, with all those whose values it divides, gives everyone ten big blinds.
 fn has_a_stack(case: Piles, players: Int) -> Bool {
   case.any(smallest => {
     var stack = 0

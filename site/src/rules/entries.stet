@@ -1,7 +1,7 @@
 // An entry is a rebuy or a late arrival. This works out the stack that the case can give one.
 // When one can be made, and by whom, is left to game/entering.stet.
 import json { Json }
-import ./bank { Bank, can_break_any_chip, is_owned }
+import ./bank { Bank, are_multiples_of_smallest, is_owned }
 import ./chips { Pile, Piles, exact_worth }
 import ./deal
 import ./entry_search
@@ -86,7 +86,7 @@ pub type Refusal =
 pub data Payout { stack: List<Pile>, rounding: Int, bank: Bank }
 
 // A stack is worth a starting stack, plus the least that lets the smallest chip make it. It has
-// only chips that the smallest can make change for, and so none that has been retired.
+// only chips whose values the smallest divides, and so none that has been retired.
 pub spec fn Terms.is_fair(self, stack: [Pile], rounding: Int, smallest_chip: Int) -> Bool {
   exact_worth(stack) == @stack_worth + rounding
     and 0 <= rounding < smallest_chip
@@ -116,11 +116,11 @@ pub fn Terms.payout(self, bank: Bank) -> Payout? {
   claim if result is some(paid) {
     paid.bank.players == bank.players
       and paid.bank.smallest_chip() == bank.smallest_chip()
-      and bank.makes_change()
-      and can_break_any_chip(paid.bank)
+      and bank.smallest_divides_all()
+      and are_multiples_of_smallest(paid.bank)
   }
 
-  if not bank.makes_change() { return none }
+  if not bank.smallest_divides_all() { return none }
   smallest = bank.smallest_chip()
   worth = @stack_worth.ceil_div(smallest) * smallest
   stack = try entry_search.best_stack(@supply(bank), worth)
@@ -128,7 +128,7 @@ pub fn Terms.payout(self, bank: Bank) -> Payout? {
 
   var after = copy bank
   for pile in stack { after = try after.after_paying(pile, @spare) }
-  if after.smallest_chip() != smallest or not after.makes_change() { return none }
+  if after.smallest_chip() != smallest or not after.smallest_divides_all() { return none }
   Payout { stack, rounding: worth - @stack_worth, bank: after }
 }
 

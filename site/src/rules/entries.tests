@@ -67,7 +67,7 @@ test "a stack is rounded up to the smallest chip in play, and no further" {
   expect terms.payout(only_thousands(1)) is none
 }
 
-test "a spare color isn't used once the smallest in play can't make change for it" {
+test "a spare color isn't used once the smallest in play doesn't divide its value" {
   terms = Terms { last_level: 3, stack_worth: 5000, spare: case_of([(500, 99), (2500, 99)]) }
   expect terms.payout(only_thousands(4)) is none
 }

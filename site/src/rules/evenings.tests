@@ -338,7 +338,7 @@ test "the case adds up, levels come as announced, in full and with no shock, and
 }
 
 // Random steps seldom get as far as an entry after an exchange, or one that empties the case.
-test "entries and exchanges share a small case all evening, and there's always enough change" {
+test "entries and exchanges share a small case all evening, and any chip can always be broken" {
   rows: List<(Int, Int)> = each(
     [(1, 100), (5, 50), (25, 50)],
     [(5, 100), (25, 100), (100, 50), (500, 50)],
@@ -354,7 +354,7 @@ test "entries and exchanges share a small case all evening, and there's always e
         + [:undo_entry, entry, :wait_for_next, :trade_all(255)] {
       room.take_step(step)
       room.check()
-      expect room.game.bank.has_enough_change()
+      expect room.game.bank.has_enough_to_break_any_chip()
     }
   }
 }

@@ -212,10 +212,10 @@ pub fn Exchange.finish(self) -> Bank {
 }
 
 // So long as no chip goes missing, the table still has enough small ones to break each larger one.
-pub proof fn an_exchange_leaves_enough_change(exchange: Exchange) {
-  require exchange.bank.has_enough_change() and exact_worth(exchange.uncollected) == 0
+pub proof fn an_exchange_leaves_enough_to_break_any_chip(exchange: Exchange) {
+  require exchange.bank.has_enough_to_break_any_chip() and exact_worth(exchange.uncollected) == 0
 
-  claim exchange.finish().has_enough_change()
+  claim exchange.finish().has_enough_to_break_any_chip()
 
   rounding_is_bounded(exchange.swaps, exchange.new_chip().value)
   (before, after, colors) = (exchange.bank, exchange.finish(), exchange.uncollected.size)

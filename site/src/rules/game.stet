@@ -1,7 +1,7 @@
 // A tournament that's under way. Whatever the page does to one goes through its methods, which are
 // in game/, with a file for each subject.
 import json { Json }
-import ./bank { Bank, Stock, can_break_any_chip }
+import ./bank { Bank, Stock, are_multiples_of_smallest }
 import ./blinds { SmallBlind, can_pay_both, neither_falls }
 import ./chips { Count, Value }
 import ./entries { Entrant, Entry, Offer, Refusal, Terms, UndoRefusal }
@@ -64,7 +64,7 @@ pub type Game {
   claim every entry in @undoable {
     entry.roster.names.size == entry.bank.players
       and entry.bank.smallest_chip() == @bank.smallest_chip()
-      and entry.bank.makes_change()
+      and entry.bank.smallest_divides_all()
   }
   claim every pub method except [enter, undo_entry] { ends_undoing_on_change(old self, self) }
 
@@ -145,7 +145,7 @@ pub type Game {
     keeps_count(old self, self)
   }
   claim every pub method {
-    if (old self).can_make_change() { @can_make_change() }
+    if (old self).stays_in_multiples_of_smallest() { @stays_in_multiples_of_smallest() }
   }
 
 pub Game is Json

@@ -68,7 +68,7 @@ test "small chips stay in play if the case can't pay for them" {
     == 25
 }
 
-test "tens aren't left to make change for 25s" {
+test "tens are never left as the smallest chip beside 25s" {
   stocks = [5, 10, 25].map(value => Stock { color: :red, value, owned: 999, on_table: 100 })
   bank = Bank.of(stocks, 8) else panic("those are in order")
   standing = Standing { ..halfway(6), bank, small_blind: 15 }

@@ -44,7 +44,7 @@ fn stacks_from(case: [Pile], first: Size, players: PlayerCount, depth: Int) -> L
     Candidate { counts: List.filled(first, 0), cost: 2.0 * F64(first) },
   ]
   for pile in case[first..] {
-    // A color stays in the case if the smallest can't make change for it.
+    // A color stays in the case if the smallest doesn't divide its value.
     count = if pile.value % case[first].value == 0 { pile.count } else { 0 }
     candidates = add_color(candidates, Pile { ..pile, count }, players, goal)
   }

@@ -18,9 +18,9 @@ internal spec fn keeps_count(before: Game, after: Game) -> Bool {
   }
 }
 
-// The deal gives a smallest chip that can make change for the others, and nothing undoes that.
-spec fn Game.can_make_change(self) -> Bool {
-  can_break_any_chip(@bank) and can_break_any_chip(@lasting_bank())
+// The deal gives a smallest chip whose value divides the others, and nothing undoes that.
+spec fn Game.stays_in_multiples_of_smallest(self) -> Bool {
+  are_multiples_of_smallest(@bank) and are_multiples_of_smallest(@lasting_bank())
 }
 
 fn can_pay(bank: Bank, amount: Int) -> Bool { amount > 0 and amount % bank.smallest_chip() == 0 }

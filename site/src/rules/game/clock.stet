@@ -31,7 +31,7 @@ pub fn Game.coming_levels(self, now: Moment) -> List<PlannedLevel> {
   claim plan.may_all_follow(@small_blind(), lasting.smallest_chip(), result)
 
   // Nobody is told of a blind that they couldn't pay, even if the later exchanges are put off.
-  claim if can_break_any_chip(lasting) {
+  claim if are_multiples_of_smallest(lasting) {
     every level in result { can_pay_both(level.small_blind, lasting.smallest_chip()) }
   }
 
@@ -168,7 +168,7 @@ pub fn Game.end_break(edit self, shown: Int, now: Moment) {
 
 // Whenever the table read the screen, paused or not, `end_break` accepts the blinds that they read.
 pub proof fn a_break_keeps_its_word(game: Game, read_at: Moment) {
-  require game.phase is :resting and not game.is_over() and game.can_make_change()
+  require game.phase is :resting and not game.is_over() and game.stays_in_multiples_of_smallest()
 
   claim if game.coming_levels(read_at) returns coming {
     coming.first() is some(next) and game.can_end_break(next.small_blind)

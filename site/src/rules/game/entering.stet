@@ -60,8 +60,8 @@ spec fn Game.can_pay_for(self, offer: Offer, after: Bank) -> Bool {
     and terms.has_paid(offer.stack, @bank, after)
     and after.players == @bank.players + (if offer.entrant is :late_arrival(_) { 1 } else { 0 })
     and after.smallest_chip() == @bank.smallest_chip()
-    and @bank.makes_change()
-    and can_break_any_chip(after)
+    and @bank.smallest_divides_all()
+    and are_multiples_of_smallest(after)
 }
 
 // Returns the offer, and the bank as it would leave it.

@@ -43,7 +43,7 @@ pub fn Game.blind_refusal(self, small_blind: Int, shown: [Level], now: Moment) -
   if small_blind < @small_blind() { return :falls(least: @small_blind().ceil_div(chip) * chip) }
   if small_blind % chip != 0 { return :unpayable(chip) }
 
-  // An exchange may be put off, and an earlier version dealt 10s that can't make change for a 25.
+  // An exchange may be put off, and an earlier version dealt 10s with 25s, which they don't divide.
   if not can_pay(@bank, small_blind) { return :unpayable(@bank.smallest_chip()) }
   none
 }
