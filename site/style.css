@@ -68,6 +68,8 @@
   text-transform: uppercase;
 }
 
+.refusal { color: var(--steeper); }
+
 button.large {
   min-height: 3rem;
   padding-inline: 1.5rem;

@@ -72,7 +72,7 @@ pub fn Entry.stands_in(self, roster: Roster) -> Bool {
 pub type UndoRefusal = too_late | not_latest | already_undone | game_over
 
 // Why an entry can't be made.
-pub type Refusal =
+pub type EntryRefusal =
   | closed
   | exchanging
   | game_over

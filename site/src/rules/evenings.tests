@@ -4,7 +4,7 @@ import ./bank { PlayerCount }
 import ./blinds { SmallBlind }
 import ./chips { Count, Pile, Piles }
 import ./deal
-import ./entries { Entrant, LastLevel, Refusal, Terms }
+import ./entries { Entrant, EntryRefusal, LastLevel, Terms }
 import ./game { Game }
 import ./samples { case_of, evening_of, minute, tournament_case }
 
@@ -206,8 +206,8 @@ fn Room.enter(edit self, entrant: Entrant) {
 
   is_open = before.levels.size <= @last_entry_level and before.phase is not :exchanging(_)
   offer = before.offer(entrant) catch refusal {
-    expect (refusal == Refusal.case_short) == (is_open and is_welcome)
-    if refusal == Refusal.case_short { expect not @could_pay() }
+    expect (refusal == EntryRefusal.case_short) == (is_open and is_welcome)
+    if refusal == EntryRefusal.case_short { expect not @could_pay() }
     return
   }
 

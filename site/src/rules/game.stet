@@ -4,7 +4,7 @@ import json { Json }
 import ./bank { Bank, Stock, are_multiples_of_smallest }
 import ./blinds { SmallBlind, can_pay_both, neither_falls }
 import ./chips { Count, Value }
-import ./entries { Entrant, Entry, Offer, Refusal, Terms, UndoRefusal }
+import ./entries { Entrant, Entry, EntryRefusal, Offer, Terms, UndoRefusal }
 import ./exchange { Exchange, Swap }
 import ./plan { PlannedLevel, Standing }
 import ./roster { Roster }

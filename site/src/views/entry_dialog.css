@@ -2,7 +2,7 @@
 h2 { margin: 0; outline: none; overflow-wrap: anywhere; font: 700 1.5rem var(--font-heading); }
 p { font-size: 1.05rem; }
 strong { display: inline-block; color: var(--primary); }
-.refusal, .bare { color: var(--steeper); }
+.bare { color: var(--steeper); }
 .row button { flex: 1; }
 
 .felt {

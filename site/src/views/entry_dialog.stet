@@ -2,18 +2,18 @@
 import widgets/dialog
 import widgets/toasts
 import ../rules/chips
-import ../rules/entries { Entrant, Offer, Refusal }
+import ../rules/entries { Entrant, EntryRefusal, Offer }
 import ../rules/game { Game }
 import ../state/tonight
 import ./chip { Piles }
-import ./words { no_exchange_warning, refusal_text }
+import ./words { entry_refusal_text, no_exchange_warning }
 
 // The host may be counting these chips out, so they stay as they are whatever the game does.
 var shown: Offer? = none
 
 pub fn propose(game: Game, entrant: Entrant) {
   @shown = game.offer(entrant) catch refusal {
-    return toasts.show(refusal_text(refusal), kind: :warning)
+    return toasts.show(entry_refusal_text(refusal), kind: :warning)
   }
 }
 
@@ -22,7 +22,7 @@ fn hand_over() {
   if tonight.enter(offer) { @shown = none }
 }
 
-fn refusal_of(offer: Offer, game: Game?) -> Refusal? {
+fn refusal_of(offer: Offer, game: Game?) -> EntryRefusal? {
   _ = (game else return :game_over).bank_after(offer) catch refusal { return refusal }
   none
 }
@@ -47,7 +47,7 @@ view Stack(offer: Offer) {
         </p>
       }
       if @refusal is some(reason) {
-        <p class="refusal" role="alert">{refusal_text(reason)}</p>
+        <p class="refusal" role="alert">{entry_refusal_text(reason)}</p>
       } else if offer.ends_exchanges and tonight.game is some(game) {
         <p class="bare" role="alert">{no_exchange_warning(game.bank)}</p>
       }

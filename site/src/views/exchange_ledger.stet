@@ -7,14 +7,14 @@ import ../rules/exchange { Exchange }
 import ../state/tonight
 import ./words { piles_text }
 
-data Entry { seat: Size, player: Text, handed_in: Text, received: Text, rounding: Text }
-Entry is fields.Fields
+data SwapLine { seat: Size, player: Text, handed_in: Text, received: Text, rounding: Text }
+SwapLine is fields.Fields
 
-fn entries(exchange: Exchange, names: [Text]) -> List<Entry> {
-  var found = List<Entry>()
+fn swap_lines(exchange: Exchange, names: [Text]) -> List<SwapLine> {
+  var found = List<SwapLine>()
   for seat, turn in exchange.swaps {
     swap = turn else continue
-    found.push(Entry {
+    found.push(SwapLine {
       seat,
       player: names[seat],
       handed_in: piles_text(swap.handed_in),
@@ -36,36 +36,36 @@ pub view Ledger(exchange: Exchange, names: [Text], on.recount: Size) {
   ]
 
   live table = data_table.table(
-    entries(exchange, names),
-    entry => "{entry.seat}",
+    swap_lines(exchange, names),
+    line => "{line.seat}",
     @columns,
     data_table.Query { page_size: 50 },
   )
 
   // The page only undoes its own figures, so the host has to be told to undo the real swap too.
-  fn recount(take entry: Entry) {
-    swap = copy exchange.swaps[entry.seat] else return
-    detail = "{entry.player} got {entry.received}. Put things back as they were, and count again."
+  fn recount(take line: SwapLine) {
+    swap = copy exchange.swaps[line.seat] else return
+    detail = "{line.player} got {line.received}. Put things back as they were, and count again."
     if not await dialog.confirm("Undo this swap?", detail: detail, accept: "Undo it") { return }
-    await on.recount(entry.seat)
-    if not tonight.take_back(entry.seat, swap) {
-      news = "Nothing was undone, since {entry.player}'s swap has changed or the exchange is over."
+    await on.recount(line.seat)
+    if not tonight.take_back(line.seat, swap) {
+      news = "Nothing was undone, since {line.player}'s swap has changed or the exchange is over."
       toasts.show(news, kind: :warning, duration: 0s)
     }
   }
 
   <data_table.Table table={@table} label="Swaps so far" class="ledger">
-    view cell(entry, field) {
+    view cell(line, field) {
       if field == "actions" {
         <button
           class="ghost small"
-          aria-label="Recount {entry.player}"
-          on.click={await recount(entry)}
+          aria-label="Recount {line.player}"
+          on.click={await recount(line)}
         >
           "Recount"
         </button>
       } else {
-        {@table.cell_text(entry, field)}
+        {@table.cell_text(line, field)}
       }
     }
   </data_table.Table>

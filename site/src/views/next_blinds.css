@@ -21,7 +21,7 @@
 .set-blinds button { flex: 1; }
 .set-blinds .anyway { justify-self: end; color: var(--steeper); }
 .typed-blinds { min-height: 1lh; font-size: 1.5rem; font-weight: 700; overflow-wrap: anywhere; }
-.refusal { color: var(--steeper); overflow-wrap: anywhere; }
+.refusal { overflow-wrap: anywhere; }
 
 @media (width > 50rem) {
   .next-blinds > .row, [role="status"].row { justify-content: start; }

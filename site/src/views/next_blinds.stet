@@ -1,10 +1,10 @@
 // Announces the next level's blinds, and lets the host set them herself.
 import ../rules/blinds { SmallBlind }
 import ../rules/form { whole_number }
-import ../rules/game { BlindRefusal, Game, Level }
+import ../rules/game { Game, Level }
 import ../rules/plan { PlannedLevel }
 import ../state/tonight
-import ./words { blinds_text, host_mark }
+import ./words { blind_refusal_text, blinds_text, host_mark }
 
 pub view NextBlinds(game: Game) {
   // While the form is open, these are the levels that had begun when it was opened.
@@ -65,7 +65,7 @@ view BlindsForm(game: Game, shown: [Level], on.close) {
   live amount = SmallBlind.of(whole_number(@typed) else 0)
   live is_too_late = not game.is_still_to_follow(shown, tonight.now)
   live advice = if @is_too_late {
-    some(refusal_text(:too_late, shown))
+    some(blind_refusal_text(:too_late, shown))
   } else if @is_entered {
     advice_for(@typed, game, shown, tonight.now)
   } else {
@@ -135,7 +135,7 @@ fn advice_for(typed: Str, game: Game, shown: [Level], now: Moment) -> Text? {
   }
 
   amount = whole_number(typed) else return "Type a whole number, such as {example(game, now)}."
-  refusal_text(try game.blind_refusal(amount, shown, now), shown)
+  blind_refusal_text(try game.blind_refusal(amount, shown, now), shown)
 }
 
 fn is_too_large(typed: Str) -> Bool {
@@ -147,12 +147,4 @@ fn is_too_large(typed: Str) -> Bool {
 
 fn example(game: Game, now: Moment) -> Text {
   (game.coming_levels(now).first()?.small_blind else game.small_blind()).with_commas()
-}
-
-fn refusal_text(refusal: BlindRefusal, shown: [Level]) -> Text {
-  match refusal {
-    :too_late => "It's too late to set the blinds for level {shown.size + 1}."
-    :falls(least) => "Blinds never fall. Type {least.with_commas()} or more."
-    :unpayable(chip) => "The chips can't pay that exactly. Type a multiple of {chip.with_commas()}."
-  }
 }

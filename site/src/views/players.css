@@ -31,4 +31,3 @@
 .add-player { display: flex; flex-flow: row wrap; gap: 0.5rem; max-width: none; }
 .add-player input { flex: 1 1 8rem; width: 0; }
 .undo { justify-self: start; max-width: 100%; overflow-wrap: anywhere; text-align: start; white-space: normal; }
-.refusal { color: var(--steeper); }

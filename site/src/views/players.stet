@@ -1,12 +1,12 @@
 // The list in which the host marks who is out, and lets players in.
 import icons { Icon }
-import ../rules/entries { Entrant, Entry, Refusal }
+import ../rules/entries { Entrant, Entry, EntryRefusal }
 import ../rules/game { Game }
 import ../state/focus
 import ../state/tonight
 import ./entry_dialog { propose }
 import ./undo_dialog { ask_to_undo }
-import ./words { entry_name, ordinal, rebuys_text, refusal_text }
+import ./words { entry_name, entry_refusal_text, ordinal, rebuys_text }
 
 pub view Players(game: Game) {
   <section class="panel" tabindex="-1">
@@ -17,7 +17,7 @@ pub view Players(game: Game) {
           if game.are_entries_open() {
             "Entries open through level {terms.last_level}"
           } else {
-            {refusal_text(:closed)}
+            {entry_refusal_text(:closed)}
           }
         </p>
       }
@@ -117,14 +117,14 @@ view AddPlayer(game: Game) {
   </form>
   if @refusal is some(reason) {
     if @is_held_up {
-      <p class="muted">{refusal_text(reason)}</p>
+      <p class="muted">{entry_refusal_text(reason)}</p>
     } else if @entered == @name {
-      <p class="refusal" role="alert">{refusal_text(reason)}</p>
+      <p class="refusal" role="alert">{entry_refusal_text(reason)}</p>
     }
   }
 }
 
-fn refusal_for(game: Game, entrant: Entrant) -> Refusal? {
+fn refusal_for(game: Game, entrant: Entrant) -> EntryRefusal? {
   _ = game.offer(entrant) catch refusal { return refusal }
   none
 }

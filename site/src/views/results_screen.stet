@@ -4,7 +4,7 @@ import locale
 import ../rules/game { Game }
 import ../state/tonight
 import ./entry_dialog { propose }
-import ./words { ordinal, rebuys_text, refusal_text }
+import ./words { entry_refusal_text, ordinal, rebuys_text }
 
 pub view ResultsScreen(game: Game, winner: Size) {
   names = game.roster.names
@@ -46,7 +46,7 @@ view RunnerUpRebuy(game: Game, seat: Size) {
   <button class="large" disabled={obstacle is not none} on.click={propose(game, :rebuy(seat))}>
     "Rebuy for {game.roster.names[seat]}"
   </button>
-  if obstacle is some(refusal) { <p class="muted">{refusal_text(refusal)}</p> }
+  if obstacle is some(refusal) { <p class="muted">{entry_refusal_text(refusal)}</p> }
 }
 
 fn punctuality(ended: Moment, finish: Moment) -> Text {

@@ -1,2 +1,1 @@
 h2, p { overflow-wrap: anywhere; }
-.refusal { color: var(--steeper); }

@@ -1,9 +1,9 @@
 // Asks whether to undo an entry. The page only undoes its own figures, so the host has to be told
 // to take the real chips back too, or that they stay where they are.
 import widgets/dialog
-import ../rules/entries { Entry, UndoRefusal }
+import ../rules/entries { Entry }
 import ../state/tonight { Undo }
-import ./words { entry_name, piles_text }
+import ./words { entry_name, piles_text, undo_refusal_text }
 
 // This stays until the entry is undone or the host closes it, whatever the game does.
 var asked: Undo? = none
@@ -27,7 +27,7 @@ pub view UndoDialog() {
   >
     <h2 id="undo-title">"Undo {entry_name(entry)}?"</h2>
     if refusal is some(reason) {
-      <p id="undo-detail" class="refusal" role="alert">{refusal_text(reason, entry)}</p>
+      <p id="undo-detail" class="refusal" role="alert">{undo_refusal_text(reason, entry)}</p>
     } else {
       <p id="undo-detail">
         "{entry.name} got {piles_text(entry.stack)}. Put those back in the case."
@@ -38,14 +38,4 @@ pub view UndoDialog() {
       <button class="primary" disabled={refusal is not none} on.click={undo()}>"Undo it"</button>
     </footer>
   </dialog.AlertDialog>
-}
-
-fn refusal_text(refusal: UndoRefusal, entry: Entry) -> Text {
-  keeps = "{entry.name} keeps the {piles_text(entry.stack)}."
-  match refusal {
-    :too_late => "It's too late to undo this. {keeps}"
-    :not_latest => "A later entry has to be undone first. {keeps}"
-    :already_undone => "This has already been undone."
-    :game_over => "This can't be undone, since that game is over."
-  }
 }

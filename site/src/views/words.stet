@@ -1,8 +1,9 @@
-// How blinds, times, places and refusals are written.
+// How blinds, times, places and chips are written, and the game's three kinds of refusal.
 import ../rules/bank { Bank, Stock, max_players }
 import ../rules/blinds { big_blind }
 import ../rules/chips { Pile }
-import ../rules/entries { Entry, Refusal }
+import ../rules/entries { Entry, EntryRefusal, UndoRefusal }
+import ../rules/game { BlindRefusal, Level }
 
 pub const host_mark = "set by you"
 
@@ -55,7 +56,7 @@ pub fn entry_name(entry: Entry) -> Text {
   "{entry.name}'s {if entry.entrant is :rebuy(_) { "rebuy" } else { "arrival" }}"
 }
 
-pub fn refusal_text(refusal: Refusal) -> Text {
+pub fn entry_refusal_text(refusal: EntryRefusal) -> Text {
   match refusal {
     :closed => "Entries closed"
     :exchanging => "No entry can be made until the exchange is finished or put off"
@@ -65,5 +66,23 @@ pub fn refusal_text(refusal: Refusal) -> Text {
     :name_taken => "That name is taken. Add an initial to tell the players apart."
     :case_short => "The case can't pay for another stack"
     :outdated => "The game has changed since these chips were shown. Cancel, and ask again."
+  }
+}
+
+pub fn undo_refusal_text(refusal: UndoRefusal, entry: Entry) -> Text {
+  keeps = "{entry.name} keeps the {piles_text(entry.stack)}."
+  match refusal {
+    :too_late => "It's too late to undo this. {keeps}"
+    :not_latest => "A later entry has to be undone first. {keeps}"
+    :already_undone => "This has already been undone."
+    :game_over => "This can't be undone, since that game is over."
+  }
+}
+
+pub fn blind_refusal_text(refusal: BlindRefusal, shown: [Level]) -> Text {
+  match refusal {
+    :too_late => "It's too late to set the blinds for level {shown.size + 1}."
+    :falls(least) => "Blinds never fall. Type {least.with_commas()} or more."
+    :unpayable(chip) => "The chips can't pay that exactly. Type a multiple of {chip.with_commas()}."
   }
 }

@@ -35,7 +35,7 @@ spec fn Game.admits(self, entrant: Entrant) -> Bool {
 }
 
 // Says why this player can't come in now, whatever the case holds.
-pub fn Game.obstacle(self, entrant: Entrant) -> Refusal? {
+pub fn Game.obstacle(self, entrant: Entrant) -> EntryRefusal? {
   claim (result is none) == @admits(entrant)
 
   if not @are_entries_open() { return :closed }
@@ -50,7 +50,7 @@ pub fn Game.obstacle(self, entrant: Entrant) -> Refusal? {
   }
 }
 
-pub fn Game.offer(self, entrant: Entrant) -> Offer fails Refusal { @work_out(entrant).0 }
+pub fn Game.offer(self, entrant: Entrant) -> Offer fails EntryRefusal { @work_out(entrant).0 }
 
 // The entrant may come in, the stack is fair, and `after` is the bank once the case has paid it.
 spec fn Game.can_pay_for(self, offer: Offer, after: Bank) -> Bool {
@@ -65,16 +65,17 @@ spec fn Game.can_pay_for(self, offer: Offer, after: Bank) -> Bool {
 }
 
 // Returns the offer, and the bank as it would leave it.
-fn Game.work_out(self, entrant: Entrant) -> (Offer, Bank) fails Refusal {
+fn Game.work_out(self, entrant: Entrant) -> (Offer, Bank) fails EntryRefusal {
   claim if succeeds {
     result.0.entrant == entrant and @can_pay_for(result.0, result.1)
   }
 
   if @obstacle(entrant) is some(refusal) { fail refusal }
-  paid = @entry_terms?.payout(@bank) else fail Refusal.case_short
+  paid = @entry_terms?.payout(@bank) else fail EntryRefusal.case_short
   (name, earlier_rebuys, after) = match entrant {
     :rebuy(seat) => (@roster.names[seat], @roster.rebuy_count(seat), paid.bank)
-    :late_arrival(given) => (given, 0, paid.bank.with_another_seat() else fail Refusal.table_full)
+    :late_arrival(given) =>
+      (given, 0, paid.bank.with_another_seat() else fail EntryRefusal.table_full)
   }
 
   offer = Offer {
@@ -91,17 +92,17 @@ fn Game.work_out(self, entrant: Entrant) -> (Offer, Bank) fails Refusal {
 }
 
 // Returns the bank as an offer would leave it, so long as the same one would be made now.
-pub fn Game.bank_after(self, shown: Offer) -> Bank fails Refusal {
+pub fn Game.bank_after(self, shown: Offer) -> Bank fails EntryRefusal {
   claim if succeeds { @can_pay_for(shown, result) }
 
-  if shown.game_start != @evening.start { fail Refusal.game_over }
+  if shown.game_start != @evening.start { fail EntryRefusal.game_over }
   (offer, after) = @work_out(shown.entrant)
-  if offer != shown { fail Refusal.outdated }
+  if offer != shown { fail EntryRefusal.outdated }
   after
 }
 
 // Hands over the stack that the host was shown.
-pub fn Game.enter(edit self, shown: Offer, now: Moment) fails Refusal {
+pub fn Game.enter(edit self, shown: Offer, now: Moment) fails EntryRefusal {
   claim if (old self).offer(shown.entrant) returns offer { succeeds == (offer == shown) }
   claim if fails { identical(self, old self) } else { (old self).can_pay_for(shown, @bank) }
   claim identical(self, old self) or keeps_time(old self, self, now)

@@ -14,16 +14,16 @@ test "a rebuy cancels a place, is counted, and can be made again and again" {
   expect game.roster.place(2) is none and game.roster.place(5) == 8
   expect game.roster.rebuy_count(2) == 3 and game.roster.rebuy_count(5) == 0
   expect game.bank.worth() == 11 * 5000 and game.bank.players == 8
-  expect game.offer(:rebuy(each(2, 8))) fails Refusal.not_out
+  expect game.offer(:rebuy(each(2, 8))) fails EntryRefusal.not_out
 }
 
 test "a late arrival needs a free seat and a name of their own" {
   var game = new_game(players: 29, entries_through: 3)
   game.knock_out(0, minute(1))
-  expect game.offer(:late_arrival(each("P0", "p1"))) fails Refusal.name_taken
+  expect game.offer(:late_arrival(each("P0", "p1"))) fails EntryRefusal.name_taken
   enter(edit game, :late_arrival("Ada"), 2)
   expect game.roster.names[29] == "Ada" and game.roster.place(0) == 30
-  expect game.offer(:late_arrival("Bo")) fails Refusal.table_full
+  expect game.offer(:late_arrival("Bo")) fails EntryRefusal.table_full
   expect game.offer(:rebuy(0)) succeeds
 }
 
@@ -33,13 +33,13 @@ test "entries close as the next level begins, whether or not a break comes first
   game.advance(minute(closing) - 1s)
   shown = game.offer(:late_arrival("Ada"))
   game.advance(minute(closing))
-  expect game.enter(shown, minute(closing)) fails Refusal.closed
+  expect game.enter(shown, minute(closing)) fails EntryRefusal.closed
 }
 
 test "an exchange holds up entries until it's put off" {
   var game = new_game(entries_through: 6)
   game.advance(minute(130))
-  expect game.offer(:late_arrival("Ada")) fails Refusal.exchanging
+  expect game.offer(:late_arrival("Ada")) fails EntryRefusal.exchanging
   game.skip_exchange(minute(131))
   expect game.offer(:late_arrival("Ada")) succeeds
 }
@@ -49,9 +49,9 @@ test "an offer is good once, even if the player has gone out again" {
   game.knock_out(0, minute(1))
   shown = game.offer(:rebuy(0))
   game.enter(shown, minute(1))
-  expect game.enter(shown, minute(1)) fails Refusal.not_out
+  expect game.enter(shown, minute(1)) fails EntryRefusal.not_out
   game.knock_out(0, minute(1))
-  expect game.enter(shown, minute(1)) fails Refusal.outdated
+  expect game.enter(shown, minute(1)) fails EntryRefusal.outdated
 }
 
 test "an offer outlasts another entry only if the chips are the same" {
@@ -61,13 +61,13 @@ test "an offer outlasts another entry only if the chips are the same" {
   enter(edit plenty, :late_arrival("Bo"), 1)
   enter(edit scarce, :late_arrival("Bo"), 1)
   expect plenty.enter(kept, minute(1)) succeeds
-  expect scarce.enter(lost, minute(1)) fails Refusal.outdated
+  expect scarce.enter(lost, minute(1)) fails EntryRefusal.outdated
 }
 
 test "once someone has won, only the runner-up can come in, and no time is lost" {
   var game = new_game(players: 3, entries_through: 3)
   for seat in [0, 1] { game.knock_out(seat, minute(5)) }
-  expect game.offer(each(Entrant.rebuy(0), :late_arrival("Ada"))) fails Refusal.game_over
+  expect game.offer(each(Entrant.rebuy(0), :late_arrival("Ada"))) fails EntryRefusal.game_over
   enter(edit game, :rebuy(1), 35)
   expect game.roster.seats_left() == [1, 2] and game.timer.time_left(minute(36)) == 14m
 }
