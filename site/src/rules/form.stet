@@ -6,6 +6,7 @@ import ./chips { Color, Count, Pile, Piles, Value }
 import ./deal
 import ./entries { LastLevel, Terms }
 import ./game
+import ./numbers { whole_number }
 import ./timetable { Evening, Minutes }
 
 const shortest_evening = 30m
@@ -126,13 +127,6 @@ fn Row.pile(self) -> Pile fails Problem {
   }
 
   Pile { color: @color, value, count }
-}
-
-// Reads 1000 or 1,000. A comma anywhere else may be a decimal mark, so it isn't just dropped.
-pub fn whole_number(typed: Str) -> Int? {
-  text = typed.trim()
-  number = try text.replace(",", "").to_int()
-  if text.has(',') and text != number.with_commas() { none } else { number }
 }
 
 fn Form.player_count(self) -> PlayerCount fails Problem {

@@ -35,11 +35,6 @@ test "a case that won't go round is told which value is in the way, if one is" {
   expect advice == "There aren't enough small chips for 8 players. Add some, or {remedy}."
 }
 
-test "a comma can group thousands, but isn't taken for a decimal mark" {
-  expect [" 25 ", "1,000", "0,25", "2.5", ""].map(text => whole_number(text))
-    == [25, 1000, none, none, none]
-}
-
 test "names are trimmed, and the rest of the players go by their seats" {
   form = Form { ..filled_in(), players: "4", names: " Ada ,, Bo\nCy," }
   expect form.player_names() == ["Ada", "Bo", "Cy", "Seat 4"]

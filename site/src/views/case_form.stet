@@ -3,6 +3,7 @@ import icons { Icon }
 import widgets/toasts
 import ../rules/chips { Color }
 import ../rules/form { Row }
+import ../rules/numbers { whole_number }
 import ../rules/presets { Preset }
 import ../state/setup
 import ./chip { Chip }
@@ -62,7 +63,7 @@ pub view CaseForm() {
 
 view CaseRow(position: Size, row: Row) {
   <div class="case-row">
-    <Chip color={row.color} value={form.whole_number(row.value)}/>
+    <Chip color={row.color} value={whole_number(row.value)}/>
     <select
       aria-label="Color {position + 1}"
       value={row.color}

@@ -1,7 +1,7 @@
 // One player's turn in an exchange. It shows the swap, and its rounding, before it's made.
 import ../rules/chips { Count }
 import ../rules/exchange { Exchange, Swap }
-import ../rules/form { whole_number }
+import ../rules/numbers { whole_number }
 import ../state/focus
 import ../state/tonight
 import ./chip { Chip, Piles }

@@ -1,7 +1,7 @@
 // Announces the next level's blinds, and lets the host set them herself.
 import ../rules/blinds { SmallBlind }
-import ../rules/form { whole_number }
 import ../rules/game { Game, Level }
+import ../rules/numbers { whole_number }
 import ../rules/plan { PlannedLevel }
 import ../state/tonight
 import ./words { blind_refusal_text, blinds_text, host_mark }

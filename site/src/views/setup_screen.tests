@@ -1,6 +1,6 @@
 import test_tabs { BrowserTab, css, open_tab, wait }
 import ../rules/chips { Color }
-import ../rules/form { whole_number }
+import ../rules/numbers { whole_number }
 import ../rules/presets { Preset }
 import ../rules/timetable
 import ../state/speaker { Speaker }
