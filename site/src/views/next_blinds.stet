@@ -1,8 +1,8 @@
 // Announces the next level's blinds, and lets the host set them herself.
 import ../rules/blinds { SmallBlind }
 import ../rules/game { Game, Level }
-import ../rules/numbers { whole_number }
 import ../rules/plan { PlannedLevel }
+import ../rules/typed_blinds
 import ../state/tonight
 import ./words { blind_refusal_text, blinds_text, host_mark }
 
@@ -59,27 +59,13 @@ fn announcement(next: PlannedLevel?) -> Text {
 
 view BlindsForm(game: Game, shown: [Level], on.close) {
   var typed = ""
-
-  // An amount is judged only once it has been entered, since 1 may be on its way to 100.
   var is_entered = false
-  live amount = SmallBlind.of(whole_number(@typed) else 0)
-  live is_too_late = not game.is_still_to_follow(shown, tonight.now)
-  live advice = if @is_too_late {
-    some(blind_refusal_text(:too_late, shown))
-  } else if @is_entered {
-    advice_for(@typed, game, shown, tonight.now)
-  } else {
-    none
-  }
+  live judged = typed_blinds.judge(@typed, @is_entered, game, shown, tonight.now)
 
-  live questioned = match @amount {
-    some(small_blind) if @is_entered and @advice is none and game.is_jump(small_blind) => @amount
-    else => none
-  }
-
+  // The saved game has the last word, since this tab may have fallen behind it.
   fn set(confirmed: SmallBlind? = none) {
     @is_entered = true
-    small_blind = @amount else return
+    small_blind = @judged.amount else return
     if tonight.set_next_blind(small_blind, shown, confirmed) { on.close() }
   }
 
@@ -90,28 +76,30 @@ view BlindsForm(game: Game, shown: [Level], on.close) {
         inputmode="numeric"
         autocomplete="off"
         autofocus
-        aria-invalid={@advice is not none}
+        aria-invalid={@judged.verdict is :refused(_)}
         value={edit @typed}
         on.input={@is_entered = false}
       />
     </label>
-    if @advice is some(line) { <p class="refusal" role="alert">{line}</p> }
-    if @questioned is some(jump) {
+    if @judged.verdict is :refused(reason) {
+      <p class="refusal" role="alert">{blind_refusal_text(reason, shown)}</p>
+    }
+    if @judged.verdict is :questioned(jump) {
       <p class="refusal" role="alert">{jump_text(game, jump)}</p>
     } else {
       <p class="typed-blinds" role="status">
-        if @amount is some(small_blind) { {blinds_text(small_blind)} }
+        if @judged.amount is some(small_blind) { {blinds_text(small_blind)} }
       </p>
     }
-    if @amount is some(small_blind) and keeps_small_chips(small_blind, game, shown, tonight.now) {
+    if @judged.keeps_small_chips {
       <p class="muted">"The break won't retire the small chips that are needed to pay these."</p>
     }
     <div class="row">
-      <button class="primary" disabled={@is_too_late}>"Set"</button>
+      <button class="primary" disabled={@judged.verdict is :refused(:too_late)}>"Set"</button>
       <button type="button" on.click={on.close()}>"Cancel"</button>
     </div>
     // This is neither where Set was nor what Enter presses, so repeating a press can't confirm.
-    if @questioned is some(jump) {
+    if @judged.verdict is :questioned(jump) {
       <button type="button" class="anyway" on.click={set(confirmed: jump)}>"Set anyway"</button>
     }
   </form>
@@ -120,31 +108,4 @@ view BlindsForm(game: Game, shown: [Level], on.close) {
 fn jump_text(game: Game, small_blind: Int) -> Text {
   (from, to) = (blinds_text(game.small_blind()), blinds_text(small_blind))
   "That's a jump from {from} to {to}. Blinds can't be lowered once they begin."
-}
-
-// Whether setting this would hold back an exchange that's in the schedule.
-fn keeps_small_chips(small_blind: Int, game: Game, shown: [Level], now: Moment) -> Bool {
-  next = game.coming_levels(now).first() else return false
-  game.blind_refusal(small_blind, shown, now) is none and small_blind % next.smallest_chip != 0
-}
-
-// Says what to type instead, if this can't be set.
-fn advice_for(typed: Str, game: Game, shown: [Level], now: Moment) -> Text? {
-  if is_too_large(typed) {
-    return "That's too large for the clock to count. Type a smaller amount."
-  }
-
-  amount = whole_number(typed) else return "Type a whole number, such as {example(game, now)}."
-  blind_refusal_text(try game.blind_refusal(amount, shown, now), shown)
-}
-
-fn is_too_large(typed: Str) -> Bool {
-  digits = typed.trim().replace(",", "")
-  if digits.is_empty() or not digits.bytes.all(byte => byte.is_digit()) { return false }
-  amount = digits.to_int() else return true
-  amount > 0 and SmallBlind.of(amount) is none
-}
-
-fn example(game: Game, now: Moment) -> Text {
-  (game.coming_levels(now).first()?.small_blind else game.small_blind()).with_commas()
 }

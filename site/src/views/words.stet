@@ -84,5 +84,7 @@ pub fn blind_refusal_text(refusal: BlindRefusal, shown: [Level]) -> Text {
     :too_late => "It's too late to set the blinds for level {shown.size + 1}."
     :falls(least) => "Blinds never fall. Type {least.with_commas()} or more."
     :unpayable(chip) => "The chips can't pay that exactly. Type a multiple of {chip.with_commas()}."
+    :not_whole(example) => "Type a whole number, such as {example.with_commas()}."
+    :too_large => "That's too large for the clock to count. Type a smaller amount."
   }
 }

@@ -14,11 +14,17 @@ internal spec fn honors_set_blinds(before: Game, after: Game) -> Bool {
   }
 }
 
-// Why the host can't set the next level's blinds at some amount.
-pub type BlindRefusal = too_late | falls(least: Int) | unpayable(chip: Value)
+// Why the host can't set the next level's blinds. The last two are for text that isn't an amount,
+// which ../typed_blinds.stet refuses.
+pub type BlindRefusal =
+  | too_late
+  | falls(least: Int)
+  | unpayable(chip: Value)
+  | not_whole(example: Int)
+  | too_large
 
 // Whether the level after these has yet to begin, and is to be played.
-pub fn Game.is_still_to_follow(self, shown: [Level], now: Moment) -> Bool {
+fn Game.is_still_to_follow(self, shown: [Level], now: Moment) -> Bool {
   claim result == (@levels == shown and not @has_no_more_levels())
 
   @levels == shown and not @coming_levels(now).is_empty()
