@@ -2,10 +2,9 @@
 import ../rules/chips
 import ../rules/exchange { Exchange }
 import ../rules/game { Game }
-import ../state/focus
 import ../state/tonight
 import ./exchange_ledger { Ledger }
-import ./exchange_turn { Turn }
+import ./exchange_turn { Turn, exchange_step }
 import ./words { chips_name, piles_text }
 
 pub view ExchangePanel(game: Game, exchange: Exchange) {
@@ -51,9 +50,9 @@ pub view ExchangePanel(game: Game, exchange: Exchange) {
 }
 
 view WrapUp(exchange: Exchange) {
-  var takes_focus = focus.is_free_for_exchange()
+  live step = exchange_step()
 
-  <div class="wrap-up" tabindex="-1" autofocus={@takes_focus}>
+  <div class="wrap-up" tabindex="-1" autofocus={@step.takes_focus}>
     <button class="primary large" on.click={tonight.finish_exchange()}>
       "Finish the exchange"
     </button>

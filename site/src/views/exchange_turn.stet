@@ -7,9 +7,18 @@ import ../state/tonight
 import ./chip { Chip, Piles }
 import ./words { pile_text, piles_text }
 
+// Each step of an exchange takes the focus as it appears, so that the host can go from count to
+// count by the keys. It doesn't if she's typing in a field other than the last player's count.
+pub helper exchange_step() {
+  // This is a var, though it's never assigned, so that it's worked out just once. A live value
+  // can't ask the window, and `autofocus` would seize the focus whenever a later answer turned
+  // true.
+  pub var takes_focus = focus.is_in(".turn input") or not focus.is_in("input")
+}
+
 pub view Turn(exchange: Exchange, seat: Size, name: Str) {
   var typed = List.filled(exchange.uncollected.size, Text())
-  var takes_focus = focus.is_free_for_exchange()
+  live step = exchange_step()
   live counts = @typed.filter_map(text => Count.of(try whole_number(text)))
   live quote = exchange.quote(@counts)
 
@@ -24,7 +33,7 @@ pub view Turn(exchange: Exchange, seat: Size, name: Str) {
             aria-label="How many {pile.color.name}"
             inputmode="numeric"
             autocomplete="off"
-            autofocus={i == 0 and @takes_focus}
+            autofocus={i == 0 and @step.takes_focus}
             value={edit @typed[i]}
           />
         </label>

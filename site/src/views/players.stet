@@ -82,36 +82,24 @@ view AddPlayer(game: Game) {
   live is_held_up = @refusal is some(:closed | :exchanging | :table_full)
 
   // The field is neither removed nor disabled while she's in it, or her keys would go elsewhere.
-  var is_in_field = false
+  live field = focus.field(".add-player input")
 
   fn ask() {
     @entered = @name
     if @refusal is none { propose(game, :late_arrival(@name)) }
   }
 
-  action leave() {
-    restart if running
-
-    // If the field went in the middle of a click, what she's clicking on would move away.
-    if not Window.find("button:enabled:active", "").is_empty() {
-      await Window.wait_for(["mouseup"])
-    }
-
-    // She's still in the field if she has only gone to another window.
-    @is_in_field = focus.is_in(".add-player input")
-  }
-
-  if not game.are_entries_open() and not @is_in_field { return }
+  if not game.are_entries_open() and not @field.is_in_use { return }
 
   <form class="add-player" on.submit={ask()}>
     <input
       aria-label="Late arrival's name"
       placeholder="Name, if you like"
       autocomplete="off"
-      disabled={@is_held_up and not @is_in_field}
+      disabled={@is_held_up and not @field.is_in_use}
       value={edit @typed}
-      on.focus={@is_in_field = true}
-      on.blur={leave()}
+      on.focus={@field.enter()}
+      on.blur={@field.leave()}
     />
     <button disabled={@is_held_up}>"Add a player"</button>
   </form>
