@@ -1,10 +1,33 @@
 import test_tabs { becomes_true, css, open_tab, wait }
 import ./state/speaker { Speaker }
 import ./views/host {
-  SilentSpeaker, come_back_after, eight_names, game_after, hand_in, start_game, until_exchange,
+  SilentSpeaker, clock_face, come_back_after, eight_names, game_after, hand_in, shown, start_game,
+  until_exchange,
 }
 
 with test_tabs, Speaker = SilentSpeaker {}
+
+// The form's finish is rounded to the half hour, so the evening is shortest at 9:14 and longest at
+// 9:15. The last two times take it across midnight.
+test "the rehearsal in README.md runs as shown, at any time of day" {
+  set_time_limit(2m)
+  wait(each(0m, 7m, 14m + 59s, 15m, 22m, 11h + 44m, 14h + 59m))
+  tab = open_tab("/")
+  expect tab.is_visible("Give each player 5,000")
+  expect shown(tab, ".pile-count") == ["8 green", "8 black", "8 purple"]
+  tab.click("Rehearse it first")
+  expect clock_face(tab).starts_with("Level 1 | 20:00 | 25 / 50 |")
+  for _ in 0..7 { tab.click("Skip ahead") }
+  expect tab.is_visible("Retire the green 25s") and tab.is_visible("Seat 1 hands in")
+  tab.type("How many green", "9")
+  expect shown(tab, ".sum") == ["225 becomes 300, rounded up by 75"]
+  tab.click("Hand over 3 black")
+  expect tab.is_visible("Seat 2 hands in")
+  expect shown(tab, ".totals")
+    == ["The case has 83 black left. Rounding has added 75 to the table."]
+  tab.click("End rehearsal")
+  expect tab.is_visible("Start the clock")
+}
 
 test "there's one chime for a level, its last minute and a break, unless the sound is off" {
   first = start_game()
