@@ -31,7 +31,7 @@ pub data OpeningPlan is Json { evening: Evening, levels: List<Level> }
 // A claim on the whole of a Game has to be written here, so they're grouped by subject. Those
 // without `method` are also checked as a saved game is read, and if they're reordered, Stet can't
 // tell that old saves still pass. The longer rules about what a method may change are spec
-// functions, at the top of their subject's file.
+// functions, at the top of their subject's file. If those are private, check calls them unused.
 pub type Game {
   pub readonly bank: Bank,
   pub readonly roster: Roster,

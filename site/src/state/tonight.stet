@@ -58,6 +58,8 @@ fn catch_up() {
   }
 }
 
+// Starting and ending replace the whole game, so only these two have no use for `change`.
+
 // Starts a game with the stacks that the host was shown, since she has already counted them out.
 pub fn start(preview: Game, is_rehearsal: Bool = false) {
   catch_up()
